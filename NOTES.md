@@ -1,0 +1,18 @@
+# Notes
+
+## Open questions about the spec
+- **What is the farm's format?** The spec doesn't give its bytes, so FORMAT.md makes them up, with 16-bit corner numbers. If a real format exists, the C module and the encoder have to follow it.
+- **Which triangles aren't visible?** Only one that has the same corner twice, which the old reader skips too. Any other is kept, even if it has no area.
+- **Is a triangle that a model lists twice one triangle or two?** Two. Each comes back once, as it does from the old writer's file.
+- **Does the order of triangles matter?** It's taken not to. Strips reorder them, and may start a triangle at any of its corners.
+
+## Rules that must always hold
+1. Every visible triangle of my model comes back from the old reader exactly once, and no other triangle appears.
+2. Each triangle faces the way that it did, and has the material that it had.
+3. My texture seams survive: corners at one position with different texture coordinates are never merged.
+4. The new file is never larger than the old writer's.
+5. The old reader can read every file that's written, however many corners the model has.
+6. A file that breaks one of these rules is never saved, and a failed run never leaves half a file.
+
+## Other rules
+- Two corners are the same only if all five of their numbers have the same bits. So 0 and -0 differ, and a NaN is kept as it is.
