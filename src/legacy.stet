@@ -1,0 +1,23 @@
+// The farm's old reader and writer. legacy.c answers the port, and FORMAT.md describes the bytes.
+
+import ./model { Triangle }
+
+pub table Problem  | message: LogLine {
+  not_a_model      | "it isn't a strip model"
+  truncated        | "it ends too soon"
+  too_many_corners | "a chunk has too many corners"
+  short_strip      | "a strip has fewer than three corners"
+  unknown_corner   | "a strip names a corner that its chunk doesn't have"
+  extra_bytes      | "there's data after the last chunk"
+}
+
+pub data Damaged { offset: Size, problem: Problem }
+
+pub Damaged is Shown {
+  fn text(self) -> LogLine { "{@problem.message} (at byte {@offset})" }
+}
+
+pub port Legacy {
+  // Returns the visible triangles, in the order that they're stored.
+  read(file: [u8]) readonly -> List<Triangle> fails Damaged
+}

@@ -1,0 +1,24 @@
+// These tests run the real main, and the real C code, on a simulated machine.
+import server/scenarios { CommandResult, run_command, write_file }
+import ./samples { file_by_hand }
+
+fn with_tool(scene: fn()) { scenarios.run(main, autostart: false, scene) }
+
+test "count says how many triangles a file has" with scenarios {
+  with_tool(() => {
+    write_file("quad", file_by_hand(4, 1, [0, 4, 0, 1, 2, 3]))
+    expect run_command("count quad") == CommandResult { stdout: "2 triangles\n" }
+  })
+}
+
+test "a file that's missing or damaged is reported" with scenarios {
+  with_tool(() => {
+    write_file("junk", "junk")
+    expect run_command("count x")
+      == CommandResult { exit_code: 2, stderr: "strips: \"x\": no such file or folder\n" }
+    expect run_command("count junk") == CommandResult {
+      exit_code: 2,
+      stderr: "strips: junk: it isn't a strip model (at byte 0)\n",
+    }
+  })
+}

@@ -1,0 +1,10 @@
+// What a model is made of. A model is a list of triangles, in no particular order.
+
+// A position and its texture coordinates. Each is the bits of a 32-bit float, so that corners are
+// compared exactly and nothing is ever rounded.
+pub data Corner { x: u32, y: u32, z: u32, u: u32, v: u32 }
+
+pub type Material = u16
+
+// Seen from its front, a triangle's corners run counterclockwise.
+pub data Triangle { a: Corner, b: Corner, c: Corner, material: Material }

@@ -1,0 +1,21 @@
+#!/bin/sh
+# Tests the output and exit codes of the built program, $PROGRAM. It runs in an empty folder.
+set -eu
+
+# expect CODE TEXT ARGUMENTS... checks the exit code, and that the program printed the text.
+expect() {
+  expected_code=$1 text=$2
+  shift 2
+  code=0
+  "$PROGRAM" "$@" > printed 2>&1 || code=$?
+  if [ "$code" != "$expected_code" ] || ! grep -qF -- "$text" printed; then
+    echo "$*: expected exit code $expected_code and '$text', but got $code: $(cat printed)"
+    exit 1
+  fi
+}
+
+expect 0 usage --help
+
+printf 'STRP\0\0\0\0' > empty
+expect 0 '0 triangles' count empty
+expect 2 'no such file or folder' count missing
