@@ -22,3 +22,17 @@ test "a file that's missing or damaged is reported" with scenarios {
     }
   })
 }
+
+test "compare looks at triangles, and not at how they're stored" with scenarios {
+  with_tool(() => {
+    write_file("strip", file_by_hand(4, 1, [0, 4, 0, 1, 2, 3]))
+    write_file("apart", file_by_hand(4, 2, [0, 3, 1, 3, 2, 0, 3, 0, 1, 2]))
+    write_file("flipped", file_by_hand(4, 1, [0, 5, 0, 0, 1, 2, 3]))
+    expect run_command("compare strip apart")
+      == CommandResult { stdout: "both have the same 2 triangles\n" }
+    expect run_command("compare strip flipped") == CommandResult {
+      exit_code: 1,
+      stderr: "strips: strip and flipped have different triangles\n",
+    }
+  })
+}

@@ -8,3 +8,12 @@ pub type Material = u16
 
 // Seen from its front, a triangle's corners run counterclockwise.
 pub data Triangle { a: Corner, b: Corner, c: Corner, material: Material }
+
+pub Corner is Ordered
+pub Triangle is Ordered
+
+pub fn Triangle.is_visible(self) -> Bool {
+  claim result == (@a != @b and @b != @c and @c != @a)
+
+  not (@a == @b or @b == @c or @c == @a)
+}

@@ -25,3 +25,18 @@ pub fn file_by_hand(corner_count: Int, strip_count: u32, words: [u16]) -> List<u
   for word in words { file.put_le16(word) }
   file
 }
+
+type Place = Int where 0 <= it < 6
+type Paint = u16 where it < 2
+
+// A generated model. It has so few corners that its triangles often touch, repeat, face each other
+// or collapse. Its corners come in pairs that have one position and different texture coordinates.
+pub data Sketch { faces: List<(Place, Place, Place, Paint)> }
+
+pub fn Sketch.triangles(self) -> List<Triangle> {
+  @faces.map(((a, b, c, material)) => {
+    Triangle { a: seam_corner(a), b: seam_corner(b), c: seam_corner(c), material }
+  })
+}
+
+fn seam_corner(place: Place) -> Corner { Corner { ..corner(place / 2), u: u32(place % 2) } }
