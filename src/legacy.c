@@ -92,3 +92,102 @@ static StetOutcome legacy_read(Bytes file, StetOutcome ok(TriangleList result)) 
   TriangleList triangles = {0};
   return read_file(&reader, &triangles) ? ok(triangles) : fail_with_Damaged(reader.damage);
 }
+
+// The chunk that the writer is filling. Its buffers have room for the largest one, apart from
+// `strips`, which grows.
+typedef struct {
+  Corner *corners;
+  size_t corner_count;
+  uint32_t *slots;  // A hash table of corner numbers plus one. 0 is an empty slot.
+  size_t slot_count;
+  Bytes strips;
+  size_t strip_count;
+} Chunk;
+
+static void put16(Bytes *out, uint16_t value) {
+  uint8_t bytes[] = {value & 0xff, value >> 8};
+  stet_append(out, bytes, 2);
+}
+
+static void put32(Bytes *out, uint32_t value) {
+  put16(out, value & 0xffff);
+  put16(out, value >> 16);
+}
+
+static bool is_same(Corner a, Corner b) { return a.x == b.x && a.y == b.y && a.z == b.z && a.u == b.u && a.v == b.v; }
+
+// Returns the corner's slot, or the empty one where it belongs.
+static uint32_t *find_slot(const Chunk *chunk, Corner corner) {
+  uint32_t fields[] = {corner.x, corner.y, corner.z, corner.u, corner.v};
+  uint64_t hash = 0;
+  for (int i = 0; i < 5; i++) hash = (hash ^ hash >> 32 ^ fields[i]) * 0x9e3779b97f4a7c15u;
+
+  size_t at = (hash >> 32) % chunk->slot_count;
+  while (chunk->slots[at] && !is_same(chunk->corners[chunk->slots[at] - 1], corner)) at = (at + 1) % chunk->slot_count;
+  return &chunk->slots[at];
+}
+
+static size_t count_new_corners(const Chunk *chunk, Triangle t) {
+  return !*find_slot(chunk, t.a) + (!*find_slot(chunk, t.b) && !is_same(t.b, t.a)) +
+         (!*find_slot(chunk, t.c) && !is_same(t.c, t.a) && !is_same(t.c, t.b));
+}
+
+static uint16_t number_corner(Chunk *chunk, Corner corner) {
+  uint32_t *slot = find_slot(chunk, corner);
+  if (!*slot) {
+    chunk->corners[chunk->corner_count++] = corner;
+    *slot = chunk->corner_count;
+  }
+  return *slot - 1;
+}
+
+static void add_triangle(Chunk *chunk, Triangle t) {
+  put16(&chunk->strips, t.material);
+  put16(&chunk->strips, 3);
+  put16(&chunk->strips, number_corner(chunk, t.a));
+  put16(&chunk->strips, number_corner(chunk, t.b));
+  put16(&chunk->strips, number_corner(chunk, t.c));
+  chunk->strip_count++;
+}
+
+// Writes the chunk, and leaves it empty.
+static void put_chunk(Bytes *out, Chunk *chunk) {
+  if (chunk->strip_count > UINT32_MAX) abort();
+  put32(out, chunk->corner_count);
+  put32(out, chunk->strip_count);
+  for (size_t i = 0; i < chunk->corner_count; i++) {
+    Corner corner = chunk->corners[i];
+    uint32_t fields[] = {corner.x, corner.y, corner.z, corner.u, corner.v};
+    for (int k = 0; k < 5; k++) put32(out, fields[k]);
+  }
+  stet_append(out, chunk->strips.data, chunk->strips.size);
+
+  memset(chunk->slots, 0, chunk->slot_count * sizeof *chunk->slots);
+  chunk->corner_count = chunk->strip_count = 0;
+  chunk->strips = (Bytes){0};
+}
+
+static Bytes legacy_write(TriangleList triangles, int64_t limit) {
+  Chunk chunk = {
+      .corners = stet_allocate(limit * sizeof(Corner)),
+      .slots = stet_allocate(2 * limit * sizeof(uint32_t)),
+      .slot_count = 2 * limit,
+  };
+  Bytes chunks = {0};
+  size_t chunk_count = 0;
+  for (size_t i = 0; i < triangles.size; i++) {
+    add_triangle(&chunk, triangles.data[i]);
+    bool is_last = i + 1 == triangles.size;
+    if (is_last || chunk.corner_count + count_new_corners(&chunk, triangles.data[i + 1]) > (size_t)limit) {
+      put_chunk(&chunks, &chunk);
+      chunk_count++;
+    }
+  }
+
+  if (chunk_count > UINT32_MAX) abort();
+  Bytes file = {0};
+  stet_append(&file, (const uint8_t *)MAGIC, MAGIC_BYTES);
+  put32(&file, chunk_count);
+  if (chunk_count > 0) stet_append(&file, chunks.data, chunks.size);
+  return file;
+}

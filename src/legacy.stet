@@ -1,6 +1,6 @@
 // The farm's old reader and writer. legacy.c answers the port, and FORMAT.md describes the bytes.
 
-import ./model { Triangle }
+import ./model { CornerLimit, Triangle }
 
 pub table Problem  | message: LogLine {
   not_a_model      | "it isn't a strip model"
@@ -20,4 +20,8 @@ pub Damaged is Shown {
 pub port Legacy {
   // Returns the visible triangles, in the order that they're stored.
   read(file: [u8]) readonly -> List<Triangle> fails Damaged
+
+  // Writes each triangle as a strip of its own, in order. It starts a new chunk when the next
+  // triangle would take the current one past `limit` corners.
+  write(triangles: [Triangle], limit: CornerLimit) readonly -> List<u8>
 }

@@ -1,6 +1,7 @@
 // These tests call the real C code, in its sandbox.
 
-import ./samples { file_by_hand, triangle }
+import ./model { max_corners }
+import ./samples { Sketch, SmallLimit, file_by_hand, triangle }
 
 test "a strip's triangles all face the same way" {
   expect Legacy.read(file_by_hand(5, 1, [700, 5, 0, 1, 2, 3, 4]))
@@ -62,4 +63,26 @@ test "a changed byte doesn't crash the reader" {
       expect triangles.size <= 3
     }
   }
+}
+
+test "the old writer stores a shared corner once, and each triangle separately" {
+  expect Legacy.write([triangle(0, 1, 2, 7), triangle(2, 1, 3, 7)], max_corners)
+    == file_by_hand(4, 2, [7, 3, 0, 1, 2, 7, 3, 2, 1, 3])
+  expect Legacy.write([], max_corners) == "STRP\0\0\0\0".bytes
+}
+
+test "the old writer starts a chunk only when the corner numbers run out" {
+  var model = List.filled_by(max_corners - 2, i => triangle(i, i + 1, i + 2))
+  model.push(triangle(5, 3, 1))
+  expect Legacy.write(model, max_corners).le32(4) == 1
+
+  model.push(triangle(0, 1, max_corners))
+  file = Legacy.write(model, max_corners)
+  expect file.le32(4) == 2
+  expect Legacy.read(file) == model
+}
+
+test "the old reader recovers what the old writer wrote" (sketch: Sketch, limit: SmallLimit) {
+  model = sketch.triangles()
+  expect Legacy.read(Legacy.write(model, limit)) == model.filter(t => t.is_visible())
 }

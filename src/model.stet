@@ -6,6 +6,10 @@ pub data Corner { x: u32, y: u32, z: u32, u: u32, v: u32 }
 
 pub type Material = u16
 
+// A chunk's corner numbers have 16 bits. Tests pass a lower limit, to fill chunks sooner.
+pub const max_corners = 65_536
+pub type CornerLimit = Int where 3 <= it <= max_corners
+
 // Seen from its front, a triangle's corners run counterclockwise.
 pub data Triangle { a: Corner, b: Corner, c: Corner, material: Material }
 

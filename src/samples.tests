@@ -40,3 +40,6 @@ pub fn Sketch.triangles(self) -> List<Triangle> {
 }
 
 fn seam_corner(place: Place) -> Corner { Corner { ..corner(place / 2), u: u32(place % 2) } }
+
+// The limits on a chunk's corners that make a difference to a Sketch.
+pub type SmallLimit = Int where 3 <= it <= 6
