@@ -1,23 +1,36 @@
 // The command line, the files and the messages.
 import cli
 import io
+import random
 import system
 import ./comparison
 import ./legacy { Legacy }
-import ./model { Triangle }
+import ./model { Triangle, max_corners }
+import ./shapes
 
 // Writes film models as triangle strips.
 type Command =
+  | generate(Generate)     // generate a model, and write it
   | count(file: cli.File)  // count the triangles that the old reader recovers from a file
   // check that it recovers the same ones from both files
   | compare(first: cli.File, second: cli.File)
 
+data Generate {
+  shape: shapes.Shape,
+  out: cli.File,
+  detail: shapes.Detail = 100,  // make about 2 * N * N triangles
+  seed: Int = 1,                // choose other hills, damage and shuffling
+  shuffle: Bool,                // list the triangles in a random order
+}
+
 Command is cli.Cli
+Generate is cli.Cli { shape as "SHAPE", out as "OUT", detail as "--detail N" }
 
 type Failure { exit_code: u8, message: Text }
 
 const models_differ = 1
 const bad_input = 2
+const not_saved = 3
 
 fn load(file: cli.File) -> List<u8> {
   io.read(file.path()) catch e { fail Failure { exit_code: bad_input, message: "{e}" } }
@@ -30,6 +43,22 @@ fn recover(file: cli.File, bytes: [u8]) -> List<Triangle> {
 }
 
 fn triangle_count(count: Int) -> Text { count.with_noun("triangle", "triangles") }
+
+fn save(out: Path, bytes: [u8]) {
+  io.save(out, bytes) catch e { fail Failure { exit_code: not_saved, message: "{e}" } }
+}
+
+fn generate(options: Generate) {
+  var rng = random.new(options.seed)
+  var triangles = shapes.generate(options.shape, options.detail, edit rng)
+  if options.shuffle { rng.shuffle(edit triangles) }
+
+  bytes = Legacy.write(triangles, max_corners)
+  save(options.out.path(), bytes)
+  Console.print(
+    "{triangle_count(triangles.count(t => t.is_visible()))} in {bytes.size.with_commas()} bytes"
+  )
+}
 
 fn compare(first_file: cli.File, second_file: cli.File) {
   first = recover(first_file, load(first_file))
@@ -46,6 +75,7 @@ fn compare(first_file: cli.File, second_file: cli.File) {
 
 fn run(command: Command) {
   match command {
+    :generate(options) => generate(options)
     :count(file) => Console.print(triangle_count(recover(file, load(file)).size))
     :compare(first, second) => compare(first, second)
   }

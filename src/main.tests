@@ -36,3 +36,23 @@ test "compare looks at triangles, and not at how they're stored" with scenarios 
     }
   })
 }
+
+test "generate writes a model, whose triangles shuffling doesn't change" with scenarios {
+  with_tool(() => {
+    expect run_command("generate sheet a --detail 3")
+      == CommandResult { stdout: "18 triangles in 516 bytes\n" }
+    expect run_command("generate sheet b --detail 3 --shuffle").exit_code == 0
+    expect run_command("compare a b")
+      == CommandResult { stdout: "both have the same 18 triangles\n" }
+  })
+}
+
+test "generate reports a bad option, and a file that can't be saved" with scenarios {
+  with_tool(() => {
+    expect run_command("generate teapot a").exit_code == 2
+    expect run_command("generate sheet a --detail 2").exit_code == 2
+    expect run_command("generate sheet a --detail 9999999999").exit_code == 2
+    expect run_command("generate sheet nowhere/a --detail 3")
+      == CommandResult { exit_code: 3, stderr: "strips: \"nowhere/a\": no such file or folder\n" }
+  })
+}
