@@ -1,0 +1,63 @@
+// Numbers a model's corners, so that triangles that touch can be found.
+
+import ./model { Corner, Material, Triangle }
+
+// A triangle whose corners are given by their numbers.
+pub data Face { corners: [Size; 3], material: Material }
+
+pub data Mesh { corners: List<Corner>, faces: List<Face> }
+
+spec fn names(corners: [Corner], number: Int, corner: Corner) -> Bool {
+  0 <= number < corners.size and corners[number] == corner
+}
+
+spec fn stands_for(corners: [Corner], face: Face, triangle: Triangle) -> Bool {
+  face.material == triangle.material
+    and names(corners, face.corners[0], triangle.a)
+    and names(corners, face.corners[1], triangle.b)
+    and names(corners, face.corners[2], triangle.c)
+}
+
+type Numbering { corners: List<Corner> = [], numbers: Map<Corner, Size> = Map() }
+  claim every corner, number in @numbers { names(@corners, number, corner) }
+
+fn Numbering.number(edit self, corner: Corner) -> Size {
+  claim names(@corners, result, corner)
+  claim @corners == old @corners or @corners == old @corners + [corner]
+
+  if @numbers.get(corner) is some(number) { return number }
+  @numbers[corner] = @corners.size
+  @corners.push(corner)
+  @corners.size - 1
+}
+
+// Gives equal corners one number, counting in the order that they first appear.
+pub fn weld(triangles: [Triangle]) -> Mesh {
+  claim result.faces.size == triangles.size
+  claim every i, triangle in triangles { stands_for(result.corners, result.faces[i], triangle) }
+
+  // Corners with different texture coordinates are never merged.
+  claim every i in 0..triangles.size, j in 0..triangles.size, p in 0..3, q in 0..3 {
+    if result.faces[i].corners[p] == result.faces[j].corners[q] {
+      corner_of(triangles[i], p).u == corner_of(triangles[j], q).u
+        and corner_of(triangles[i], p).v == corner_of(triangles[j], q).v
+    }
+  }
+
+  var numbering = Numbering {}, faces = List<Face>()
+  for at, triangle in triangles {
+    invariant faces.size == at
+    invariant every i in 0..at { stands_for(numbering.corners, faces[i], triangles[i]) }
+
+    a = numbering.number(triangle.a)
+    b = numbering.number(triangle.b)
+    c = numbering.number(triangle.c)
+    faces.push(Face { corners: [a, b, c], material: triangle.material })
+  }
+
+  Mesh { corners: numbering.corners, faces }
+}
+
+spec fn corner_of(triangle: Triangle, index: Int) -> Corner {
+  if index == 0 { triangle.a } else if index == 1 { triangle.b } else { triangle.c }
+}
