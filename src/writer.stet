@@ -1,20 +1,22 @@
 // The new writer.
 
 import ./chunking
-import ./format { Chunk, Strip }
+import ./format { Chunk }
+import ./growing
 import ./mesh
 import ./model { CornerLimit, Triangle }
 
 fn make_chunk(triangles: [Triangle]) -> Chunk {
   welded = mesh.weld(triangles)
-  strips = welded.faces.map(face => {
-    Strip { material: face.material, numbers: face.corners.map(number => u16(number)) }
-  })
-
-  Chunk { corners: welded.corners, strips }
+  Chunk { corners: welded.corners, strips: growing.grow_strips(welded.faces) }
 }
 
 pub fn write(triangles: [Triangle], limit: CornerLimit) -> List<u8> {
-  groups = chunking.split(mesh.weld(triangles), limit)
-  format.encode(groups.map(group => make_chunk(group.map(index => triangles[index]))))
+  var chunks = List<Chunk>()
+  for group in chunking.split(mesh.weld(triangles), limit) {
+    visible = group.map(index => triangles[index]).filter(triangle => triangle.is_visible())
+    if not visible.is_empty() { chunks.push(make_chunk(visible)) }
+  }
+
+  format.encode(chunks)
 }
