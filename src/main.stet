@@ -3,10 +3,16 @@ import cli
 import io
 import random
 import system
+import ./approval
 import ./comparison
 import ./legacy { Legacy }
 import ./model { Triangle, max_corners }
 import ./shapes
+import ./writer
+
+// Nothing is saved until it has been approved.
+claim before io.save(_, bytes, _) { approval.approve(file: bytes) returned _ }
+claim never uses files except [io.read, io.save]
 
 // Writes film models as triangle strips.
 type Command =
@@ -21,6 +27,7 @@ data Generate {
   detail: shapes.Detail = 100,  // make about 2 * N * N triangles
   seed: Int = 1,                // choose other hills, damage and shuffling
   shuffle: Bool,                // list the triangles in a random order
+  old_writer: Bool,             // write every triangle separately, with the old writer
 }
 
 Command is cli.Cli
@@ -31,6 +38,7 @@ type Failure { exit_code: u8, message: Text }
 const models_differ = 1
 const bad_input = 2
 const not_saved = 3
+const rejected = 4
 
 fn load(file: cli.File) -> List<u8> {
   io.read(file.path()) catch e { fail Failure { exit_code: bad_input, message: "{e}" } }
@@ -42,22 +50,39 @@ fn recover(file: cli.File, bytes: [u8]) -> List<Triangle> {
   }
 }
 
-fn triangle_count(count: Int) -> Text { count.with_noun("triangle", "triangles") }
+fn visible_count(model: [Triangle]) -> Text {
+  model.count(triangle => triangle.is_visible()).with_noun("triangle", "triangles")
+}
 
-fn save(out: Path, bytes: [u8]) {
+// Saves a model's file if it passes the last check, and prints how it compares with the old one.
+fn save(out: Path, model: [Triangle], bytes: [u8]) {
+  old_size = approval.approve(model, bytes) catch rejection {
+    fail Failure {
+      exit_code: rejected,
+      message: "the file wasn't saved, because {rejection.message}",
+    }
+  }
+
   io.save(out, bytes) catch e { fail Failure { exit_code: not_saved, message: "{e}" } }
+  percent = 100.0 * F64(bytes.size) / F64(old_size)
+  Console.print(
+    "{visible_count(model)} in {bytes.size.with_commas()} bytes, "
+      + "{percent.to_fixed(1)}% of the old writer's {old_size.with_commas()}"
+  )
 }
 
 fn generate(options: Generate) {
   var rng = random.new(options.seed)
-  var triangles = shapes.generate(options.shape, options.detail, edit rng)
-  if options.shuffle { rng.shuffle(edit triangles) }
+  var model = shapes.generate(options.shape, options.detail, edit rng)
+  if options.shuffle { rng.shuffle(edit model) }
 
-  bytes = Legacy.write(triangles, max_corners)
-  save(options.out.path(), bytes)
-  Console.print(
-    "{triangle_count(triangles.count(t => t.is_visible()))} in {bytes.size.with_commas()} bytes"
-  )
+  bytes = if options.old_writer {
+    Legacy.write(model, max_corners)
+  } else {
+    writer.write(model, max_corners)
+  }
+
+  save(options.out.path(), model, bytes)
 }
 
 fn compare(first_file: cli.File, second_file: cli.File) {
@@ -70,13 +95,13 @@ fn compare(first_file: cli.File, second_file: cli.File) {
     }
   }
 
-  Console.print("both have the same {triangle_count(first.count(t => t.is_visible()))}")
+  Console.print("both have the same {visible_count(first)}")
 }
 
 fn run(command: Command) {
   match command {
     :generate(options) => generate(options)
-    :count(file) => Console.print(triangle_count(recover(file, load(file)).size))
+    :count(file) => Console.print(visible_count(recover(file, load(file))))
     :compare(first, second) => compare(first, second)
   }
 }

@@ -1,5 +1,5 @@
 // These tests run the real main, and the real C code, on a simulated machine.
-import server/scenarios { CommandResult, run_command, write_file }
+import server/scenarios { CommandResult, read_file_bytes, run_command, write_file }
 import ./samples { file_by_hand }
 
 fn with_tool(scene: fn()) { scenarios.run(main, autostart: false, scene) }
@@ -40,7 +40,7 @@ test "compare looks at triangles, and not at how they're stored" with scenarios 
 test "generate writes a model, whose triangles shuffling doesn't change" with scenarios {
   with_tool(() => {
     expect run_command("generate sheet a --detail 3")
-      == CommandResult { stdout: "18 triangles in 516 bytes\n" }
+      == CommandResult { stdout: "18 triangles in 400 bytes, 77.5% of the old writer's 516\n" }
     expect run_command("generate sheet b --detail 3 --shuffle").exit_code == 0
     expect run_command("compare a b")
       == CommandResult { stdout: "both have the same 18 triangles\n" }
@@ -54,5 +54,27 @@ test "generate reports a bad option, and a file that can't be saved" with scenar
     expect run_command("generate sheet a --detail 9999999999").exit_code == 2
     expect run_command("generate sheet nowhere/a --detail 3")
       == CommandResult { exit_code: 3, stderr: "strips: \"nowhere/a\": no such file or folder\n" }
+  })
+}
+
+test "the two writers' files have the same triangles" with scenarios {
+  with_tool(() => {
+    expect run_command("generate sheet old --detail 3 --old-writer")
+      == CommandResult { stdout: "18 triangles in 516 bytes, 100.0% of the old writer's 516\n" }
+    expect run_command("generate sheet new --detail 3").exit_code == 0
+    expect run_command("compare old new").exit_code == 0
+  })
+}
+
+test "a file that fails the last check doesn't replace what was there" with scenarios {
+  with_tool(() => {
+    write_file("a", "precious")
+    Legacy.read.answer_next([])
+    expect run_command("generate sheet a --detail 3") == CommandResult {
+      exit_code: 4,
+      stderr: "strips: the file wasn't saved, because the old reader recovers different triangles from it\n",
+    }
+
+    expect read_file_bytes("a") == "precious".bytes
   })
 }

@@ -1,0 +1,36 @@
+// The last check on a file before it's saved, made with the farm's own C code.
+
+import ./comparison { has_same_triangles, is_same_model }
+import ./legacy { Legacy }
+import ./model { Triangle, max_corners }
+
+pub table Rejection | message: LogLine {
+  unreadable        | "the old reader can't read it"
+  different         | "the old reader recovers different triangles from it"
+  larger            | "it's larger than the old writer's"
+}
+
+// Fails unless the file is fit to stand for the model. Returns the size of the old writer's file.
+pub fn approve(model: [Triangle], file: [u8]) -> Size {
+  claim if succeeds {
+    any Legacy.read(read) returned recovered {
+      read == file and has_same_triangles(recovered, model)
+    }
+  }
+
+  claim if succeeds {
+    any Legacy.write(written, limit) returned old_file {
+      written == model
+        and limit == 65_536
+        and file.size <= old_file.size
+        and result == old_file.size
+    }
+  }
+
+  old_size = Legacy.write(model, max_corners).size
+  if file.size > old_size { fail Rejection.larger }
+
+  recovered = Legacy.read(file) catch _ { fail Rejection.unreadable }
+  if not is_same_model(recovered, model) { fail Rejection.different }
+  old_size
+}
