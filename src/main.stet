@@ -16,7 +16,8 @@ claim never uses files except [io.read, io.save]
 
 // Writes film models as triangle strips.
 type Command =
-  | generate(Generate)     // generate a model, and write it
+  | generate(Generate)  // generate a model, and write it
+  | repack(input: cli.File, out: cli.File)  // write an existing model again, as strips
   | count(file: cli.File)  // count the triangles that the old reader recovers from a file
   // check that it recovers the same ones from both files
   | compare(first: cli.File, second: cli.File)
@@ -85,6 +86,15 @@ fn generate(options: Generate) {
   save(options.out.path(), model, bytes)
 }
 
+fn repack(input: cli.File, out: Path) {
+  original = load(input)
+  model = recover(input, original)
+  packed = writer.write(model, max_corners)
+
+  // The original may have had longer strips, or luckier chunks.
+  save(out, model, if packed.size < original.size { packed } else { original })
+}
+
 fn compare(first_file: cli.File, second_file: cli.File) {
   first = recover(first_file, load(first_file))
   second = recover(second_file, load(second_file))
@@ -101,6 +111,7 @@ fn compare(first_file: cli.File, second_file: cli.File) {
 fn run(command: Command) {
   match command {
     :generate(options) => generate(options)
+    :repack(input, out) => repack(input, out.path())
     :count(file) => Console.print(visible_count(recover(file, load(file))))
     :compare(first, second) => compare(first, second)
   }

@@ -1,5 +1,7 @@
 // These tests run the real main, and the real C code, on a simulated machine.
-import server/scenarios { CommandResult, read_file_bytes, run_command, write_file }
+import server/scenarios {
+  CommandResult, check_all_or_nothing, check_concurrent, read_file_bytes, run_command, write_file,
+}
 import ./samples { file_by_hand }
 
 fn with_tool(scene: fn()) { scenarios.run(main, autostart: false, scene) }
@@ -76,5 +78,50 @@ test "a file that fails the last check doesn't replace what was there" with scen
     }
 
     expect read_file_bytes("a") == "precious".bytes
+  })
+}
+
+fn separate_quad() -> List<u8> { file_by_hand(4, 2, [0, 3, 0, 1, 2, 0, 3, 2, 1, 3]) }
+
+test "repack joins an old file's triangles, even in place" with scenarios {
+  with_tool(() => {
+    write_file("old", separate_quad())
+    out = each("new", "old")
+    expect run_command("repack old {out}")
+      == CommandResult { stdout: "2 triangles in 108 bytes, 93.1% of the old writer's 116\n" }
+    expect read_file_bytes(out) == file_by_hand(4, 1, [0, 4, 0, 1, 2, 3])
+  })
+}
+
+test "repack keeps a file that it can't make smaller" with scenarios {
+  // This strip crosses a gap by invisible triangles, in fewer bytes than a second strip takes.
+  clever = file_by_hand(5, 1, [0, 6, 0, 1, 2, 2, 3, 4])
+  with_tool(() => {
+    write_file("old", clever)
+    expect run_command("repack old new").exit_code == 0
+    expect read_file_bytes("new") == clever
+  })
+}
+
+test "repack writes nothing for a damaged file" with scenarios {
+  with_tool(() => {
+    write_file("old", separate_quad()[..100])
+    expect run_command("repack old new")
+      == CommandResult { exit_code: 2, stderr: "strips: old: it ends too soon (at byte 100)\n" }
+    expect read_file_bytes("new") is none
+  })
+}
+
+test "whatever fails, repacking in place leaves the old file or the new one" with scenarios {
+  with_tool(() => {
+    write_file("model", separate_quad())
+    check_all_or_nothing("repack model model")
+  })
+}
+
+test "two runs on one file act as if one ran after the other" with scenarios {
+  with_tool(() => {
+    write_file("model", separate_quad())
+    check_concurrent("repack model model", each("repack model model", "count model"))
   })
 }
