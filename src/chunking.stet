@@ -78,11 +78,34 @@ fn FacesByCorner.pop(edit self, corner: Size) -> Size? {
   entry / 3
 }
 
+// An ordinary corner gives all its faces in one turn, which keeps a patch's border smooth. The hub
+// of a large fan has to wait for more turns, or it would fill the group with faces that don't
+// touch.
+const faces_per_turn = 16
+
+// The corners that a group is spreading from.
+type Frontier { corners: Deque<Size> = Deque(), given_this_turn: Size = 0 }
+
+fn Frontier.next_face(edit self, edit waiting: FacesByCorner) -> Size? {
+  loop {
+    corner = try @corners.first()
+    if @given_this_turn == faces_per_turn {
+      @corners.push_back(corner)
+    } else if waiting.pop(corner) is some(face) {
+      @given_this_turn += 1
+      return face
+    }
+
+    _ = @corners.pop_front()
+    @given_this_turn = 0
+  }
+}
+
 // Spreads each group outward from one face, so that it's a compact patch with few corners on its
 // border, whatever order the faces were listed in.
 fn pack_in_patches(mesh: Mesh, limit: CornerLimit) -> Packer {
   var packer = Packer.new(mesh, limit), waiting = FacesByCorner.new(mesh)
-  var is_packed = List.filled(mesh.faces.size, false), frontier = Deque<Size>()
+  var is_packed = List.filled(mesh.faces.size, false), frontier = Frontier {}
   for seed in 0..mesh.faces.size {
     var next: Size? = seed
     while next is some(index) {
@@ -90,31 +113,29 @@ fn pack_in_patches(mesh: Mesh, limit: CornerLimit) -> Packer {
         face = mesh.faces[index]
 
         // A new group spreads from its own first face, and not from the last one's whole border.
-        if not packer.has_room_for(face) { frontier.clear() }
+        is_new_group = not packer.has_room_for(face)
+        if is_new_group { frontier = Frontier {} }
+        for corner in face.corners {
+          if is_new_group or not packer.has(corner) { frontier.corners.push_back(corner) }
+        }
+
         packer.add(index, face)
         is_packed[index] = true
-        for corner in face.corners { frontier.push_back(corner) }
       }
 
-      next = next_face(edit frontier, edit waiting)
+      next = frontier.next_face(edit waiting)
     }
   }
 
   packer
 }
 
-fn next_face(edit frontier: Deque<Size>, edit waiting: FacesByCorner) -> Size? {
-  loop {
-    if waiting.pop(try frontier.first()) is some(face) { return face }
-    _ = frontier.pop_front()
-  }
-}
-
 // Patches nearly always store fewer corners, but a model's own order may suit it better. Taking the
 // cheaper of the two is what keeps a file from being larger than the old writer's: its headers and
 // corners take no more than that one's do, and no strip takes more than its triangles would apart.
 pub fn split(mesh: Mesh, limit: CornerLimit) -> List<Group> {
-  in_order = pack_in_order(mesh, limit)
+  var best = pack_in_order(mesh, limit)
   in_patches = pack_in_patches(mesh, limit)
-  if in_patches.overhead < in_order.overhead { in_patches.groups } else { in_order.groups }
+  if in_patches.overhead < best.overhead { best = in_patches }
+  best.groups
 }

@@ -20,9 +20,9 @@ test "each way packs every face once, within the limit, and knows its cost" (
   }
 }
 
-test "a shuffled sheet is gathered into patches" {
+test "a shuffled sheet or fan is gathered into patches" {
   var rng = random.new(1)
-  var triangles = shapes.generate(:sheet, 40, edit rng)
+  var triangles = shapes.generate(each(shapes.Shape.sheet, :fan), 40, edit rng)
   rng.shuffle(edit triangles)
   mesh = weld(triangles)
   expect split(mesh, 256).sum(group => corner_count(mesh, group)) < mesh.corners.size * 13 / 10
