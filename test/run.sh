@@ -19,3 +19,14 @@ expect 0 usage --help
 printf 'STRP\0\0\0\0' > empty
 expect 0 '0 triangles' count empty
 expect 2 'no such file or folder' count missing
+
+expect 0 '20,000 triangles' generate globe old --old-writer
+expect 0 '20,000 triangles' repack old new
+expect 0 'both have the same 20,000 triangles' compare old new
+test "$(wc -c < new)" -lt "$(wc -c < old)"
+expect 1 'different triangles' compare new empty
+
+head -c 1000 new > cut
+expect 2 'it ends too soon' repack cut out
+test ! -e out
+expect 3 'no such file or folder' repack old nowhere/new
