@@ -23,7 +23,7 @@ type Command =
   | compare(first: cli.File, second: cli.File)
 
 data Generate {
-  shape: shapes.Shape,
+  shape: shapes.Shape,  // sheet, terrain, globe, ring, fan or scraps
   out: cli.File,
   detail: shapes.Detail = 100,  // make about 2 * N * N triangles
   seed: Int = 1,                // choose other hills, damage and shuffling
