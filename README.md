@@ -6,13 +6,13 @@ Build it with `stet build -o tmp/strips`, which needs a C compiler. Keep the fol
 beside the program, since it has the C module.
 
     $ tmp/strips generate globe tmp/new.strp
-    20,000 triangles in 245,034 bytes, 60.6% of the old writer's 404,036
+    20,000 triangles in 245,030 bytes, 60.6% of the old writer's 404,036
     $ tmp/strips generate globe tmp/old.strp --old-writer
     20,000 triangles in 404,036 bytes, 100.0% of the old writer's 404,036
     $ tmp/strips compare tmp/old.strp tmp/new.strp
     both have the same 20,000 triangles
     $ tmp/strips repack tmp/old.strp tmp/repacked.strp
-    20,000 triangles in 245,034 bytes, 60.6% of the old writer's 404,036
+    20,000 triangles in 245,030 bytes, 60.6% of the old writer's 404,036
     $ tmp/strips count tmp/repacked.strp
     20,000 triangles
 
@@ -33,7 +33,7 @@ strip), and encodes the result (format). The old reader and writer are src/legac
 a sandbox.
 
 ## What's sure
-**Checked on every run.** Before a file is saved, the old reader has to recover the model's visible
+**Checked on every save.** Before a file is saved, the old reader has to recover the model's visible
 triangles from it, each as many times as the model has it, with the same facing, material, positions
 and texture coordinates. It also has to be no larger than the old writer's file for that model.
 
