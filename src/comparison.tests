@@ -1,4 +1,4 @@
-import ./samples { Sketch, triangle }
+import ./samples { Field, OddFloat, Sketch, changed, filled_corner, triangle }
 
 test "the order of triangles, and which corner comes first, don't matter" {
   expect is_same_model(
@@ -24,6 +24,20 @@ test "a change to just a texture coordinate is noticed" {
   var moved = triangle(0, 1, 2)
   if each(true, false) { moved.b.u += 1 } else { moved.c.v += 1 }
   expect not is_same_model([triangle(0, 1, 2)], [moved])
+}
+
+test "a NaN is the same as itself and no other, and 0 isn't -0" {
+  field = each(Field.all)
+  for first in OddFloat.all {
+    for second in OddFloat.all {
+      t = Triangle { ..triangle(1, 2, 3), a: filled_corner(first) }
+      other = changed(t.a, field, second)
+      expect is_same_model([t], [Triangle { ..t, a: other }]) == (first == second)
+
+      // The same rule says whether a triangle has a corner twice, and so is invisible.
+      expect is_same_model([Triangle { ..t, b: other }], []) == (first == second)
+    }
+  }
 }
 
 test "a model is the same as itself, backward and with each triangle turned" (sketch: Sketch) {

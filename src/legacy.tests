@@ -1,7 +1,9 @@
 // These tests call the real C code, in its sandbox.
 
 import ./model { max_corners }
-import ./samples { Sketch, SmallLimit, file_by_hand, triangle }
+import ./samples {
+  Field, OddFloat, Sketch, SmallLimit, changed, file_by_hand, filled_corner, triangle,
+}
 
 test "a strip's triangles all face the same way" {
   expect Legacy.read(file_by_hand(5, 1, [700, 5, 0, 1, 2, 3, 4]))
@@ -85,4 +87,17 @@ test "the old writer starts a chunk only when the corner numbers run out" {
 test "the old reader recovers what the old writer wrote" (sketch: Sketch, limit: SmallLimit) {
   model = sketch.triangles()
   expect Legacy.read(Legacy.write(model, limit)) == model.filter(t => t.is_visible())
+}
+
+test "the old writer and reader go by a corner's bits, even for a NaN or -0" {
+  field = each(Field.all)
+  for first in OddFloat.all {
+    for second in OddFloat.all {
+      a = filled_corner(first)
+      t = Triangle { ..triangle(1, 2, 3), a, b: changed(a, field, second) }
+
+      // The limit keeps the writer's hash table small, so that corners meet there and are compared.
+      expect Legacy.read(Legacy.write([t], 3)) == [t].filter(_ => first != second)
+    }
+  }
 }

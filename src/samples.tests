@@ -26,20 +26,75 @@ pub fn file_by_hand(corner_count: Int, strip_count: u32, words: [u16]) -> List<u
   file
 }
 
-type Place = Int where 0 <= it < 6
-type Paint = u16 where it < 2
+// Floats that arithmetic would confuse with each other, or would change.
+pub table OddFloat | bits: u32 {
+  zero             | 0
+  minus_zero       | 0x8000_0000
+  nan              | 0x7fc0_0000
+  negative_nan     | 0xffc0_0000
+  nan_with_payload | 0x7fc0_0001
+  signaling_nan    | 0x7f80_0001
+  infinity         | 0x7f80_0000
+  subnormal        | 1
+  one              | 0x3f80_0000
+  just_over_one    | 0x3f80_0001
+}
 
-// A generated model. It has so few corners that its triangles often touch, repeat, face each other
-// or collapse. Its corners come in pairs that have one position and different texture coordinates.
-pub data Sketch { faces: List<(Place, Place, Place, Paint)> }
+pub type Field = x | y | z | u | v
+
+pub fn filled_corner(value: OddFloat) -> Corner {
+  Corner { x: value.bits, y: value.bits, z: value.bits, u: value.bits, v: value.bits }
+}
+
+pub fn changed(original: Corner, field: Field, value: OddFloat) -> Corner {
+  match field {
+    :x => Corner { ..original, x: value.bits }
+    :y => Corner { ..original, y: value.bits }
+    :z => Corner { ..original, z: value.bits }
+    :u => Corner { ..original, u: value.bits }
+    :v => Corner { ..original, v: value.bits }
+  }
+}
+
+// Generated corners and materials to choose from. Each corner is the one before it with at most one
+// number changed, so many are on a seam in u or in v, and some are equal.
+pub data Palette { first: OddFloat, changes: List<(Field, OddFloat)>, materials: List<Material> }
+  where changes.size >= 3 and materials.size >= 1
+
+// Chooses one of any number of things, by wrapping around.
+pub type Pick = Int where 0 <= it < 60
+
+pub fn Palette.corner(self, pick: Size) -> Corner {
+  var chosen = filled_corner(@first)
+  for (field, value) in @changes[..=pick % @changes.size] { chosen = changed(chosen, field, value) }
+  chosen
+}
+
+pub fn Palette.material(self, pick: Size) -> Material { @materials[pick % @materials.size] }
+
+// Triangles that were chosen freely from many corners would seldom touch. So a patch goes on from
+// its first triangle by building on its edges. Each step picks an edge and a third corner.
+pub data Patch { first: (Pick, Pick, Pick), material: Pick, steps: List<(Pick, Pick)> }
+
+// A generated model, whose triangles often touch, repeat, face each other or collapse.
+pub data Sketch { palette: Palette, patches: List<Patch> }
 
 pub fn Sketch.triangles(self) -> List<Triangle> {
-  @faces.map(((a, b, c, material)) => {
-    Triangle { a: seam_corner(a), b: seam_corner(b), c: seam_corner(c), material }
+  @patches.flat_map(patch => patch.triangles(@palette))
+}
+
+fn Patch.triangles(self, palette: Palette) -> List<Triangle> {
+  var faces: List<(Pick, Pick, Pick)> = [@first]
+  for (edge, third) in @steps {
+    (a, b, c) = faces[faces.size - 1 - edge / 3 % faces.size]
+    faces.push([(b, a, third), (third, c, b), (c, third, a)][edge % 3])
+  }
+
+  material = palette.material(@material)
+  faces.map(((a, b, c)) => {
+    Triangle { a: palette.corner(a), b: palette.corner(b), c: palette.corner(c), material }
   })
 }
 
-fn seam_corner(place: Place) -> Corner { Corner { ..corner(place / 2), u: u32(place % 2) } }
-
 // The limits on a chunk's corners that make a difference to a Sketch.
-pub type SmallLimit = Int where 3 <= it <= 6
+pub type SmallLimit = Int where 3 <= it <= 16

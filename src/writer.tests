@@ -3,7 +3,7 @@
 import random
 import ./legacy { Legacy }
 import ./model { Corner, Material, max_corners }
-import ./samples { Sketch, SmallLimit, triangle }
+import ./samples { Field, OddFloat, Sketch, SmallLimit, changed, corner, filled_corner, triangle }
 import ./shapes { Shape }
 
 // Counts each visible triangle once from each of its corners. This is written from the spec, and
@@ -35,6 +35,42 @@ fn generated(shape: Shape, detail: shapes.Detail, seed: Int, shuffle: Bool) -> L
 
 test "the rules hold for any tangle of triangles" (sketch: Sketch, limit: SmallLimit) {
   expect_rules_hold(sketch.triangles(), limit)
+  expect_rules_hold(sketch.triangles(), max_corners)
+}
+
+test "the rules hold for every three triangles on four corners" {
+  choices = List.filled_by(64, n => triangle(n % 4, n / 4 % 4, n / 16))
+  first = each(
+    triangle(0, 1, 2),
+    triangle(0, 0, 1),
+    triangle(0, 1, 0),
+    triangle(0, 1, 1),
+    triangle(0, 0, 0),
+  )
+  limit = each<CornerLimit>(3, 4)
+  for second in choices {
+    for third in choices { expect_rules_hold([first, second, third], limit) }
+  }
+}
+
+test "corners are joined just when their bits are equal, and a NaN or -0 comes back as it was" {
+  field = each(Field.all)
+  for first in OddFloat.all {
+    for second in OddFloat.all {
+      left = Triangle { ..triangle(1, 2, 3), b: filled_corner(first) }
+      right = Triangle { ..triangle(3, 2, 4), b: changed(left.b, field, second) }
+      expect_rules_hold([left, right], max_corners)
+
+      file = write([left, right], max_corners)
+      expect file.le32(8) == if first == second { 4 } else { 5 }   // corners
+      expect file.le32(12) == if first == second { 1 } else { 2 }  // strips
+    }
+  }
+}
+
+test "neighbors keep their materials, whichever bit those differ in" {
+  material = u16(1 << each(0..16))
+  expect_rules_hold([triangle(0, 1, 2), triangle(2, 1, 3, material)], max_corners)
 }
 
 type ShapeLimit = Int where 3 <= it <= 90
