@@ -2,7 +2,7 @@
 
 ## Open questions about the spec
 - **What is the farm's format?** The spec doesn't give its bytes, so FORMAT.md makes them up, with 16-bit corner numbers. If a real format exists, the C module and the encoder have to follow it.
-- **Which triangles aren't visible?** Only one that has the same corner twice, which the old reader skips too. Any other is kept, even if it has no area.
+- **Which triangles aren't visible?** Only one that has the same corner twice. The old reader skips it too, unless its chunk stores that corner under two numbers. Even then it isn't counted or compared, and `repack` may drop it. Any other is kept, even if it has no area.
 - **Is a triangle that a model lists twice one triangle or two?** Two. Each comes back once, as it does from the old writer's file.
 - **Does the order of triangles matter?** It's taken not to. Strips reorder them, and may start a triangle at any of its corners.
 

@@ -18,7 +18,8 @@ pub Damaged is Shown {
 }
 
 pub port Legacy {
-  // Returns the visible triangles, in the order that they're stored.
+  // Returns the triangles that have three different corner numbers, in the order that they're
+  // stored. If a chunk stores a corner twice, some of those may still be invisible.
   read(file: [u8]) readonly -> List<Triangle> fails Damaged
 
   // Writes each triangle as a strip of its own, in order. It starts a new chunk when the next

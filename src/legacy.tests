@@ -4,6 +4,7 @@ import ./model { max_corners }
 import ./samples {
   Field, OddFloat, Sketch, SmallLimit, changed, file_by_hand, filled_corner, triangle,
 }
+import ./strangers { StrangeFile }
 
 test "a strip's triangles all face the same way" {
   expect Legacy.read(file_by_hand(5, 1, [700, 5, 0, 1, 2, 3, 4]))
@@ -23,6 +24,10 @@ test "each strip starts afresh, with its own material" {
 
 test "the last corner number can be used" {
   expect Legacy.read(file_by_hand(65_536, 1, [0, 3, 65_535, 256, 0])) == [triangle(65_535, 256, 0)]
+}
+
+test "the old reader follows FORMAT.md on files that neither writer made" (file: StrangeFile) {
+  expect Legacy.read(file.bytes()) == file.triangles()
 }
 
 test "damage is reported with its place" {

@@ -2,7 +2,8 @@
 import server/scenarios {
   CommandResult, check_all_or_nothing, check_concurrent, read_file_bytes, run_command, write_file,
 }
-import ./samples { file_by_hand }
+import ./samples { chunk_by_hand, corner, file_by_hand, file_of_chunks, tally }
+import ./strangers { StrangeFile }
 
 fn with_tool(scene: fn()) { scenarios.run(main, autostart: false, scene) }
 
@@ -100,6 +101,42 @@ test "repack keeps a file that it can't make smaller" with scenarios {
     write_file("old", clever)
     expect run_command("repack old new").exit_code == 0
     expect read_file_bytes("new") == clever
+  })
+}
+
+test "repack keeps the rules for files that neither writer made" (file: StrangeFile)
+    with scenarios {
+  (original, model) = (file.bytes(), file.triangles())
+  triangle_count = (tally(model).values().sum() / 3).with_noun("triangle", "triangles")
+  with_tool(() => {
+    write_file("old", original)
+    expect run_command("count old") == CommandResult { stdout: "{triangle_count}\n" }
+    expect run_command("repack old new").exit_code == 0
+    expect run_command("compare old new")
+      == CommandResult { stdout: "both have the same {triangle_count}\n" }
+    expect read_file_bytes("old") == original
+
+    repacked = read_file_bytes("new") else panic("nothing was saved")
+    expect tally(Legacy.read(repacked)) == tally(model)
+    expect repacked.size < original.size or repacked == original
+    expect repacked.size <= Legacy.write(model, max_corners).size
+  })
+}
+
+test "repack drops empty chunks, unused and repeated corners, and stitches" with scenarios {
+  // Numbers 1 and 4 are one corner, so the last strip is invisible, though the reader returns it.
+  corners = [0, 1, 2, 3, 1, 9].map(number => corner(number))
+  wasteful = file_of_chunks([
+    chunk_by_hand([], 0, []),
+    chunk_by_hand(corners, 2, [0, 9, 0, 1, 2, 2, 2, 2, 2, 4, 3, 0, 3, 1, 4, 0]),
+    chunk_by_hand(corners, 0, []),
+  ])
+
+  with_tool(() => {
+    write_file("old", wasteful)
+    expect run_command("repack old new")
+      == CommandResult { stdout: "2 triangles in 108 bytes, 85.7% of the old writer's 126\n" }
+    expect read_file_bytes("new") == file_by_hand(4, 1, [0, 4, 0, 1, 2, 3])
   })
 }
 

@@ -15,15 +15,41 @@ pub fn triangle(a: Int, b: Int, c: Int, material: Material = 0) -> Triangle {
 // Spells out a file of one chunk, by FORMAT.md. `words` has each strip's material, length and
 // corner numbers.
 pub fn file_by_hand(corner_count: Int, strip_count: u32, words: [u16]) -> List<u8> {
+  file_of_chunks([
+    chunk_by_hand(List.filled_by(corner_count, number => corner(number)), strip_count, words),
+  ])
+}
+
+pub fn file_of_chunks(chunks: [List<u8>]) -> List<u8> {
   var file = copy "STRP".bytes
-  for count in [1, u32(corner_count), strip_count] { file.put_le32(count) }
-  for number in 0..corner_count {
-    Corner { x, y, z, u, v } = corner(number)
-    for field in [x, y, z, u, v] { file.put_le32(field) }
+  file.put_le32(u32(chunks.size))
+  for chunk in chunks { file.extend(chunk) }
+  file
+}
+
+pub fn chunk_by_hand(corners: [Corner], strip_count: u32, words: [u16]) -> List<u8> {
+  var chunk = List<u8>()
+  for count in [u32(corners.size), strip_count] { chunk.put_le32(count) }
+  for Corner { x, y, z, u, v } in corners {
+    for field in [x, y, z, u, v] { chunk.put_le32(field) }
   }
 
-  for word in words { file.put_le16(word) }
-  file
+  for word in words { chunk.put_le16(word) }
+  chunk
+}
+
+// Counts each visible triangle once from each of its corners. This is written from the spec, and
+// shares nothing with the comparison module.
+pub fn tally(triangles: [Triangle]) -> Map<(Corner, Corner, Corner, Material), Int> {
+  var counts = Map<(Corner, Corner, Corner, Material), Int>()
+  for Triangle { a, b, c, material } in triangles {
+    if Set.of([a, b, c]).size < 3 { continue }
+    for key in [(a, b, c, material), (b, c, a, material), (c, a, b, material)] {
+      counts.increment(key)
+    }
+  }
+
+  counts
 }
 
 // Floats that arithmetic would confuse with each other, or would change.

@@ -2,23 +2,9 @@
 
 import random
 import ./legacy { Legacy }
-import ./model { Corner, Material, max_corners }
-import ./samples { Field, OddFloat, Sketch, SmallLimit, changed, corner, filled_corner, triangle }
+import ./model { max_corners }
+import ./samples { Field, OddFloat, Sketch, SmallLimit, changed, filled_corner, tally, triangle }
 import ./shapes { Shape }
-
-// Counts each visible triangle once from each of its corners. This is written from the spec, and
-// shares nothing with the comparison module.
-fn tally(triangles: [Triangle]) -> Map<(Corner, Corner, Corner, Material), Int> {
-  var counts = Map<(Corner, Corner, Corner, Material), Int>()
-  for Triangle { a, b, c, material } in triangles {
-    if Set.of([a, b, c]).size < 3 { continue }
-    for key in [(a, b, c, material), (b, c, a, material), (c, a, b, material)] {
-      counts.increment(key)
-    }
-  }
-
-  counts
-}
 
 fn expect_rules_hold(triangles: [Triangle], limit: CornerLimit) {
   file = write(triangles, limit)
