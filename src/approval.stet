@@ -27,6 +27,20 @@ pub fn approve(model: [Triangle], file: [u8]) -> Size {
     }
   }
 
+  // A good file is never rejected, since each rejection is true of the file.
+  claim if fails Rejection.larger {
+    any Legacy.write(written, limit) returned old_file {
+      written == model and limit == 65_536 and file.size > old_file.size
+    }
+  }
+
+  claim if fails Rejection.unreadable { Legacy.read(file) failed _ }
+  claim if fails Rejection.different {
+    any Legacy.read(read) returned recovered {
+      read == file and not has_same_triangles(recovered, model)
+    }
+  }
+
   old_size = Legacy.write(model, max_corners).size
   if file.size > old_size { fail Rejection.larger }
 

@@ -19,9 +19,12 @@ pub spec fn has_same_triangles(first: [Triangle], second: [Triangle]) -> Bool {
   }
 }
 
+spec fn is_standard(t: Triangle) -> Bool { t.a < t.b and t.a < t.c and t.b != t.c }
+
 // Starts a triangle at its least corner, so that visible triangles that look the same are equal.
 fn standard_form(t: Triangle) -> Triangle {
   claim looks_the_same(result, t)
+  claim if t.is_visible() { is_standard(result) }
 
   if t.a < t.b and t.a < t.c { return t }
   if t.b < t.c {
@@ -33,10 +36,13 @@ fn standard_form(t: Triangle) -> Triangle {
 
 fn standard_list(triangles: [Triangle]) -> List<Triangle> {
   claim has_same_triangles(result, triangles)
+  claim every t in result { is_standard(t) }
+  claim result.sorted((s, t) => s < t)
 
   var standard = List<Triangle>()
   for at, triangle in triangles {
     invariant has_same_triangles(standard, triangles[..at])
+    invariant every t in standard { is_standard(t) }
 
     if triangle.is_visible() { standard.push(standard_form(triangle)) }
   }
@@ -46,7 +52,28 @@ fn standard_list(triangles: [Triangle]) -> List<Triangle> {
 }
 
 pub fn is_same_model(first: [Triangle], second: [Triangle]) -> Bool {
-  claim if result { has_same_triangles(first, second) }
+  claim result == has_same_triangles(first, second)
 
-  standard_list(first) == standard_list(second)
+  (first_list, second_list) = (standard_list(first), standard_list(second))
+  proof if has_same_triangles(first, second) { one_standard_list(first_list, second_list) }
+  first_list == second_list
+}
+
+proof fn one_standard_list(first: [Triangle], second: [Triangle]) {
+  require has_same_triangles(first, second)
+  require first.all(t => is_standard(t)), first.sorted((s, t) => s < t)
+  require second.all(t => is_standard(t)), second.sorted((s, t) => s < t)
+  claim first == second
+
+  prove every t in first + second { first.count_of(t) == second.count_of(t) } by {
+    only_copies_look_the_same(first, t)
+    only_copies_look_the_same(second, t)
+  }
+
+  permutation_sorted(first, second, (s, t) => s < t)
+}
+
+proof fn only_copies_look_the_same(list: [Triangle], wanted: Triangle) {
+  require is_standard(wanted), list.all(t => is_standard(t))
+  claim list.count(t => looks_the_same(t, wanted)) == list.count_of(wanted)
 }
