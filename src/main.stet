@@ -10,9 +10,39 @@ import ./model { Triangle, max_corners }
 import ./shapes
 import ./writer
 
-// Nothing is saved until it has been approved.
-claim before io.save(_, bytes, _) { approval.approve(file: bytes) returned _ }
+// Nothing is saved until it has been approved against the model that the command line asked for.
+claim before io.save(path, bytes, _) {
+  any cli.read<Command>(_, _, _, _, _) returned command {
+    any approval.approve(model, file) returned _ {
+      file == bytes and asks_to_save(command, model, path)
+    }
+  }
+}
+
 claim never uses files except [io.read, io.save]
+
+spec fn asks_to_save(command: Command, model: [Triangle], path: Path) -> Bool {
+  match command {
+    :generate(options) => path == options.out.path() and was_generated(options, model)
+    :repack(input, out) => path == out.path() and was_recovered(input, model)
+    :count(_) | :compare(_, _) => false
+  }
+}
+
+// Whether these are the triangles of the chosen shape, in any order.
+spec fn was_generated(options: Generate, model: [Triangle]) -> Bool {
+  any shapes.generate(shape, detail, _) returned made {
+    shape == options.shape and detail == options.detail and is_permutation(model, made)
+  }
+}
+
+// Whether this is what the old reader made of the file's bytes.
+spec fn was_recovered(file: cli.File, model: [Triangle]) -> Bool {
+  any io.read(path, _) returned contents {
+    path == file.path()
+      and any Legacy.read(bytes) returned recovered { bytes == contents and recovered == model }
+  }
+}
 
 // Writes film models as triangle strips.
 type Command =
@@ -87,6 +117,13 @@ fn generate(options: Generate) {
 }
 
 fn repack(input: cli.File, out: Path) {
+  // Repacking never makes a file larger.
+  claim before io.save(_, bytes, _) {
+    any io.read(path, _) returned contents {
+      path == input.path() and (bytes.size < contents.size or bytes == contents)
+    }
+  }
+
   original = load(input)
   model = recover(input, original)
   packed = writer.write(model, max_corners)
@@ -95,7 +132,18 @@ fn repack(input: cli.File, out: Path) {
   save(out, model, if packed.size < original.size { packed } else { original })
 }
 
+spec fn were_compared(first_file: cli.File, second_file: cli.File, are_same: Bool) -> Bool {
+  any comparison.is_same_model(first, second) returned verdict {
+    verdict == are_same and was_recovered(first_file, first) and was_recovered(second_file, second)
+  }
+}
+
 fn compare(first_file: cli.File, second_file: cli.File) {
+  claim if succeeds { were_compared(first_file, second_file, are_same: true) }
+  claim if fails Failure { exit_code: 1, .. } {
+    were_compared(first_file, second_file, are_same: false)
+  }
+
   first = recover(first_file, load(first_file))
   second = recover(second_file, load(second_file))
   if not comparison.is_same_model(first, second) {
@@ -109,6 +157,8 @@ fn compare(first_file: cli.File, second_file: cli.File) {
 }
 
 fn run(command: Command) {
+  claim if succeeds and command is :generate(_) | :repack(_, _) { io.save returned _ }
+
   match command {
     :generate(options) => generate(options)
     :repack(input, out) => repack(input, out.path())

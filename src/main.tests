@@ -50,6 +50,16 @@ test "generate writes a model, whose triangles shuffling doesn't change" with sc
   })
 }
 
+test "generate saves the model that its options name" with scenarios {
+  (shape, flags) = (each(shapes.Shape.all), each("", " --shuffle", " --old-writer"))
+  var rng = random.new(7)
+  model = shapes.generate(shape, 5, edit rng)
+  with_tool(() => {
+    expect run_command("generate {shape.name} a --detail 5 --seed 7{flags}").exit_code == 0
+    expect tally(Legacy.read(read_file_bytes("a") else panic("nothing was saved"))) == tally(model)
+  })
+}
+
 test "generate reports a bad option, and a file that can't be saved" with scenarios {
   with_tool(() => {
     expect run_command("generate teapot a").exit_code == 2
