@@ -2,22 +2,51 @@
 
 import ./format { corner_bytes, header_bytes }
 import ./mesh { Face, Mesh }
-import ./model { CornerLimit }
+import ./model { Corner, CornerLimit, Triangle, corners_of, with_corner, with_corners }
 
 // The faces of one chunk, by their places in the mesh.
 pub type Group = List<Size>
 
+pub spec fn triangles_in(model: [Triangle], group: [Size]) -> [Triangle] {
+  group.filter_map(index => model.get(index))
+}
+
+pub spec fn corners_in(model: [Triangle], group: [Size]) -> [Corner] {
+  opaque
+  corners_of(triangles_in(model, group))
+}
+
+// The bytes that the groups' headers and corners take, by FORMAT.md.
+pub spec fn overhead_of(model: [Triangle], groups: [Group]) -> Int {
+  groups.sum(group => 8 + 20 * corners_in(model, group).size)
+}
+
 // Fills one group after another.
 type Packer {
+  mesh: ProofOnly<Mesh>,
   limit: CornerLimit,
   groups: List<Group> = [],
   latest_group: List<Size>,  // For each corner, the last group to use it, counting from 1, or 0.
   room: Int = 0,             // How many more corners the last group can take.
   overhead: Int = 0,         // The bytes that the groups' headers and corners will take.
 }
+  claim @latest_group.size == @mesh.corners.size
+  claim every number in @latest_group { number <= @groups.size }
+  claim every group in @groups { corners_in(@mesh.triangles, group).size <= @limit }
+  claim @overhead == overhead_of(@mesh.triangles, @groups)
+  claim if @groups.last() is some(group) {
+    @room == @limit - corners_in(@mesh.triangles, group).size
+      and marks(@latest_group, @groups.size, @mesh.corners, corners_in(@mesh.triangles, group))
+  }
+
+// Whether the corners that are marked with this group's number are just those that it uses.
+spec fn marks(latest_group: [Size], number: Int, corners: [Corner], used: [Corner]) -> Bool {
+  latest_group.size == corners.size
+    and every i, corner in corners { (latest_group[i] == number) == used.has(corner) }
+}
 
 fn Packer.new(mesh: Mesh, limit: CornerLimit) -> Packer {
-  Packer { limit, latest_group: List.filled(mesh.corners.size, 0) }
+  Packer { mesh: proof_only(mesh), limit, latest_group: List.filled(mesh.corners.size, 0) }
 }
 
 fn Packer.has(self, corner: Size) -> Bool { @latest_group[corner] == @groups.size }
@@ -30,25 +59,67 @@ fn Packer.has_room_for(self, face: Face) -> Bool {
 
 // Adds a face to the last group, or starts a new group if it doesn't fit there.
 fn Packer.add(edit self, index: Size, face: Face) {
-  if not @has_room_for(face) {
-    @groups.push([])
-    @room = @limit
-    @overhead += header_bytes
-  }
+  proved require @mesh.faces.get(index) == face
+  claim @packed() == (old self).packed() + [index]
+  claim @mesh == old @mesh and @limit == old @limit
 
+  if not @has_room_for(face) { @start_group() }
+  @add_to_last_group(index, face)
+}
+
+spec fn Packer.packed(self) -> [Size] { @groups.flat_map(group => group) }
+
+fn Packer.start_group(edit self) {
+  claim @groups == old @groups + [[]]
+  claim @mesh == old @mesh and @limit == old @limit and @room == @limit
+
+  prove corners_in(@mesh.triangles, []).is_empty()
+  @groups.push([])
+  @room = @limit
+  @overhead += header_bytes
+}
+
+fn Packer.add_to_last_group(edit self, index: Size, face: Face) {
+  proved require @mesh.faces.get(index) == face
+  proved require @groups.last() is some(group)
+    and with_corners(corners_in(@mesh.triangles, group), @mesh.triangles[index]).size <= @limit
+  spec last = old @groups.size - 1
+  claim @groups == (old @groups).with_item_at(last, (old @groups)[last] + [index])
+  claim @packed() == (old self).packed() + [index]
+  claim @mesh == old @mesh and @limit == old @limit
+
+  proof one_more_face(@mesh.triangles, @groups[last], index)
+  spec var used = corners_in(@mesh.triangles, @groups[last])
   @groups[@groups.size - 1].push(index)
   for corner in face.corners {
-    if @has(corner) { continue }
+    spec used = with_corner(used, @mesh.corners[corner])
+    if @latest_group[corner] == @groups.size { continue }
     @latest_group[corner] = @groups.size
     @room -= 1
     @overhead += corner_bytes
   }
 }
 
+proof fn one_more_face(model: [Triangle], group: [Size], index: Size) {
+  require index < model.size
+  claim corners_in(model, group + [index]) == with_corners(corners_in(model, group), model[index])
+
+  prove triangles_in(model, group + [index]) == triangles_in(model, group) + [model[index]]
+}
+
 // Makes the same chunks as the old writer.
 fn pack_in_order(mesh: Mesh, limit: CornerLimit) -> Packer {
+  claim result.mesh == mesh and result.limit == limit
+  claim result.packed() == range_list(0, mesh.faces.size)
+
   var packer = Packer.new(mesh, limit)
-  for index, face in mesh.faces { packer.add(index, face) }
+  for index, face in mesh.faces {
+    invariant packer.mesh == mesh and packer.limit == limit
+    invariant packer.packed() == range_list(0, index)
+
+    packer.add(index, face)
+  }
+
   packer
 }
 
@@ -101,14 +172,47 @@ fn Frontier.next_face(edit self, edit waiting: FacesByCorner) -> Size? {
   }
 }
 
+// Whether the list has each flagged index once, and no others.
+spec fn lists_once(indexes: [Int], flags: [Bool]) -> Bool {
+  every i: Int { indexes.count_of(i) == Int(flags.get(i) == true) }
+}
+
+proof fn lists_all_once(indexes: [Size], flags: [Bool]) {
+  require lists_once(indexes, flags), flags.all(flag => flag), flags.size <= 1 << 48
+  claim is_permutation(indexes, range_list(0, flags.size))
+
+  prove every i: Int {
+    range_list(0, flags.size).count_of(i) == Int(0 <= i < flags.size)
+  } by {
+    range_has_once(flags.size, i)
+  }
+}
+
+proof fn range_has_once(size: Int, i: Int) {
+  require size >= 0
+  claim range_list(0, size).count_of(i) == Int(0 <= i < size)
+}
+
 // Spreads each group outward from one face, so that it's a compact patch with few corners on its
 // border, whatever order the faces were listed in.
 fn pack_in_patches(mesh: Mesh, limit: CornerLimit) -> Packer {
+  claim result.mesh == mesh and result.limit == limit
+  claim is_permutation(result.packed(), range_list(0, mesh.faces.size))
+
   var packer = Packer.new(mesh, limit), waiting = FacesByCorner.new(mesh)
   var is_packed = List.filled(mesh.faces.size, false), frontier = Frontier {}
   for seed in 0..mesh.faces.size {
+    invariant packer.mesh == mesh and packer.limit == limit
+    invariant is_packed.size == mesh.faces.size and lists_once(packer.packed(), is_packed)
+    invariant every i in 0..seed { is_packed[i] }
+
     var next: Size? = seed
     while next is some(index) {
+      invariant packer.mesh == mesh and packer.limit == limit
+      invariant is_packed.size == mesh.faces.size and lists_once(packer.packed(), is_packed)
+      invariant every i in 0..seed { is_packed[i] }
+      invariant next == seed or is_packed[seed]
+
       if not is_packed[index] {
         face = mesh.faces[index]
 
@@ -127,6 +231,7 @@ fn pack_in_patches(mesh: Mesh, limit: CornerLimit) -> Packer {
     }
   }
 
+  proof lists_all_once(packer.packed(), is_packed)
   packer
 }
 
@@ -134,6 +239,10 @@ fn pack_in_patches(mesh: Mesh, limit: CornerLimit) -> Packer {
 // cheaper of the two is what keeps a file from being larger than the old writer's: its headers and
 // corners take no more than that one's do, and no strip takes more than its triangles would apart.
 pub fn split(mesh: Mesh, limit: CornerLimit) -> List<Group> {
+  // Each face lands in exactly one group, and no group has too many corners.
+  claim is_permutation(result.flat_map(group => group), range_list(0, mesh.faces.size))
+  claim every group in result { corners_in(mesh.triangles, group).size <= limit }
+
   var best = pack_in_order(mesh, limit)
   in_patches = pack_in_patches(mesh, limit)
   if in_patches.overhead < best.overhead { best = in_patches }

@@ -1,11 +1,18 @@
 // Numbers a model's corners, so that triangles that touch can be found.
 
-import ./model { Corner, Material, Triangle }
+import ./model { Corner, Material, Triangle, corners_of, with_corner }
 
 // A triangle whose corners are given by their numbers.
 pub data Face { corners: [Size; 3], material: Material }
 
-pub data Mesh { corners: List<Corner>, faces: List<Face> }
+pub type Mesh {
+  pub readonly corners: List<Corner>,
+  pub readonly faces: List<Face>,
+  pub readonly triangles: ProofOnly<List<Triangle>>,  // The model that it was made from.
+}
+  claim @corners.all_distinct(corner => corner)
+  claim @faces.size == @triangles.size
+  claim every i, face in @faces { stands_for(@corners, face, @triangles[i]) }
 
 spec fn names(corners: [Corner], number: Int, corner: Corner) -> Bool {
   0 <= number < corners.size and corners[number] == corner
@@ -20,10 +27,12 @@ spec fn stands_for(corners: [Corner], face: Face, triangle: Triangle) -> Bool {
 
 type Numbering { corners: List<Corner> = [], numbers: Map<Corner, Size> = Map() }
   claim every corner, number in @numbers { names(@corners, number, corner) }
+  claim every number, corner in @corners { @numbers.get(corner) == number }
 
 fn Numbering.number(edit self, corner: Corner) -> Size {
   claim names(@corners, result, corner)
   claim @corners == old @corners or @corners == old @corners + [corner]
+  claim @corners == with_corner(old @corners, corner)
 
   if @numbers.get(corner) is some(number) { return number }
   @numbers[corner] = @corners.size
@@ -33,6 +42,7 @@ fn Numbering.number(edit self, corner: Corner) -> Size {
 
 // Gives equal corners one number, counting in the order that they first appear.
 pub fn weld(triangles: [Triangle]) -> Mesh {
+  claim result.triangles == triangles and result.corners == corners_of(triangles)
   claim result.faces.size == triangles.size
   claim every i, triangle in triangles { stands_for(result.corners, result.faces[i], triangle) }
 
@@ -47,6 +57,7 @@ pub fn weld(triangles: [Triangle]) -> Mesh {
   var numbering = Numbering {}, faces = List<Face>()
   for at, triangle in triangles {
     invariant faces.size == at
+    invariant numbering.corners == corners_of(triangles[..at])
 
     // Corners are only ever appended, so the earlier faces still name the right ones.
     invariant every i in 0..at { stands_for(numbering.corners, faces[i], triangles[i]) }
@@ -57,7 +68,7 @@ pub fn weld(triangles: [Triangle]) -> Mesh {
     faces.push(Face { corners: [a, b, c], material: triangle.material })
   }
 
-  Mesh { corners: numbering.corners, faces }
+  Mesh { corners: numbering.corners, faces, triangles: proof_only(triangles) }
 }
 
 spec fn corner_of(triangle: Triangle, index: Int) -> Corner {

@@ -16,6 +16,25 @@ pub data Triangle { a: Corner, b: Corner, c: Corner, material: Material }
 pub Corner is Ordered
 pub Triangle is Ordered
 
+// The different corners of some triangles, in the order that they first appear.
+pub spec fn corners_of(triangles: [Triangle]) -> [Corner] {
+  last = triangles.last() else return []
+  with_corners(corners_of(triangles[..triangles.size - 1]), last)
+}
+
+pub spec fn with_corners(corners: [Corner], triangle: Triangle) -> [Corner] {
+  with_corner(with_corner(with_corner(corners, triangle.a), triangle.b), triangle.c)
+}
+
+pub spec fn with_corner(corners: [Corner], corner: Corner) -> [Corner] {
+  opaque
+
+  claim result.size == corners.size + Int(not corners.has(corner))
+  claim every other: Corner { result.has(other) == (corners.has(other) or other == corner) }
+
+  if corners.has(corner) { corners } else { corners + [corner] }
+}
+
 pub fn Triangle.is_visible(self) -> Bool {
   claim result == (@a != @b and @b != @c and @c != @a)
 

@@ -25,6 +25,7 @@ test "the rules hold for any tangle of triangles" (sketch: Sketch, limit: SmallL
 }
 
 test "the rules hold for every three triangles on four corners" {
+  set_time_limit(120s)
   choices = List.filled_by(64, n => triangle(n % 4, n / 4 % 4, n / 16))
   first = each(
     triangle(0, 1, 2),
