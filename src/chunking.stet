@@ -1,6 +1,7 @@
 // Shares a mesh's faces out among chunks, none of which has too many corners.
 
 import ./format { corner_bytes, header_bytes }
+import ./legacy { old_chunks }
 import ./mesh { Face, Mesh }
 import ./model { Corner, CornerLimit, Triangle, corners_of, with_corner, with_corners }
 
@@ -51,7 +52,16 @@ fn Packer.new(mesh: Mesh, limit: CornerLimit) -> Packer {
 
 fn Packer.has(self, corner: Size) -> Bool { @latest_group[corner] == @groups.size }
 
+spec fn Packer.fits(self, triangle: Triangle) -> Bool {
+  @groups.last() is some(group)
+    and with_corners(corners_in(@mesh.triangles, group), triangle).size <= @limit
+}
+
 fn Packer.has_room_for(self, face: Face) -> Bool {
+  claim every index, other in @mesh.faces {
+    if other == face { result == @fits(@mesh.triangles[index]) }
+  }
+
   if @groups.is_empty() { return false }
   [a, b, c] = face.corners
   Int(not @has(a)) + Int(not @has(b) and b != a) + Int(not @has(c) and c != a and c != b) <= @room
@@ -62,6 +72,7 @@ fn Packer.add(edit self, index: Size, face: Face) {
   proved require @mesh.faces.get(index) == face
   claim @packed() == (old self).packed() + [index]
   claim @mesh == old @mesh and @limit == old @limit
+  claim if (old self).matches_old_writer(index) { @matches_old_writer(index + 1) }
 
   if not @has_room_for(face) { @start_group() }
   @add_to_last_group(index, face)
@@ -69,8 +80,21 @@ fn Packer.add(edit self, index: Size, face: Face) {
 
 spec fn Packer.packed(self) -> [Size] { @groups.flat_map(group => group) }
 
+// Whether it stands where the old writer would after the model's first `count` triangles.
+spec fn Packer.matches_old_writer(self, count: Int) -> Bool {
+  require 0 <= count <= @mesh.triangles.size
+
+  chunks = old_chunks(@mesh.triangles[..count], @limit)
+  @overhead == chunks.overhead
+    and if @groups.last() is some(group) {
+      count > 0 and corners_in(@mesh.triangles, group) == chunks.last_corners
+    } else {
+      count == 0
+    }
+}
+
 fn Packer.start_group(edit self) {
-  claim @groups == old @groups + [[]]
+  claim @groups == old @groups + [[]] and @overhead == old @overhead + 8
   claim @mesh == old @mesh and @limit == old @limit and @room == @limit
 
   prove corners_in(@mesh.triangles, []).is_empty()
@@ -81,15 +105,18 @@ fn Packer.start_group(edit self) {
 
 fn Packer.add_to_last_group(edit self, index: Size, face: Face) {
   proved require @mesh.faces.get(index) == face
-  proved require @groups.last() is some(group)
-    and with_corners(corners_in(@mesh.triangles, group), @mesh.triangles[index]).size <= @limit
+  proved require @fits(@mesh.triangles[index])
   spec last = old @groups.size - 1
-  claim @groups == (old @groups).with_item_at(last, (old @groups)[last] + [index])
+  spec had = corners_in(old @mesh.triangles, (old @groups)[last])
+  claim @groups.size == old @groups.size
+  claim corners_in(@mesh.triangles, @groups[last]) == with_corners(had, @mesh.triangles[index])
+  claim @overhead
+    == old @overhead + 20 * (corners_in(@mesh.triangles, @groups[last]).size - had.size)
   claim @packed() == (old self).packed() + [index]
   claim @mesh == old @mesh and @limit == old @limit
 
   proof one_more_face(@mesh.triangles, @groups[last], index)
-  spec var used = corners_in(@mesh.triangles, @groups[last])
+  spec var used = had
   @groups[@groups.size - 1].push(index)
   for corner in face.corners {
     spec used = with_corner(used, @mesh.corners[corner])
@@ -111,11 +138,13 @@ proof fn one_more_face(model: [Triangle], group: [Size], index: Size) {
 fn pack_in_order(mesh: Mesh, limit: CornerLimit) -> Packer {
   claim result.mesh == mesh and result.limit == limit
   claim result.packed() == range_list(0, mesh.faces.size)
+  claim result.matches_old_writer(mesh.faces.size)
 
   var packer = Packer.new(mesh, limit)
   for index, face in mesh.faces {
     invariant packer.mesh == mesh and packer.limit == limit
     invariant packer.packed() == range_list(0, index)
+    invariant packer.matches_old_writer(index)
 
     packer.add(index, face)
   }
@@ -242,6 +271,7 @@ pub fn split(mesh: Mesh, limit: CornerLimit) -> List<Group> {
   // Each face lands in exactly one group, and no group has too many corners.
   claim is_permutation(result.flat_map(group => group), range_list(0, mesh.faces.size))
   claim every group in result { corners_in(mesh.triangles, group).size <= limit }
+  claim overhead_of(mesh.triangles, result) <= old_chunks(mesh.triangles, limit).overhead
 
   var best = pack_in_order(mesh, limit)
   in_patches = pack_in_patches(mesh, limit)

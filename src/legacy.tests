@@ -106,3 +106,12 @@ test "the old writer and reader go by a corner's bits, even for a NaN or -0" {
     }
   }
 }
+
+test "the old writer's file has the size that the proofs suppose" (
+  sketch: Sketch,
+  limit: SmallLimit,
+) {
+  model = sketch.triangles()
+  file = Legacy.write(model, limit)
+  claim file.size == old_size(model, limit)
+}
