@@ -1,10 +1,10 @@
 // Covers a chunk's faces with strips. Starting a strip costs 8 bytes and turning one costs 2, so a
 // strip turns to keep going, or to pick up a face that might be left on its own.
 
-import ./format { Strip }
+import ./format { Strip, strip_size }
 import ./mesh { Face }
 import ./neighbors { Neighbors }
-import ./strip
+import ./strip { faces_of, is_visible, standard }
 
 // The faces that aren't in a strip yet.
 type FreeFaces {
@@ -15,9 +15,26 @@ type FreeFaces {
   by_neighbor_count: [List<Size>; 4] = [[], [], [], []],
 }
 
+spec fn FreeFaces.is_listed(self, face: Int) -> Bool {
+  any count in 0..4 { @by_neighbor_count[count].has(face) }
+}
+
+// No face is forgotten, as long as each free one is listed or is the one that's being placed.
+spec fn FreeFaces.lists_all_but(self, placing: Size?) -> Bool {
+  every face, is_free in @is_free { not is_free or face == placing or @is_listed(face) }
+}
+
 fn FreeFaces.new(faces: [Face]) -> FreeFaces {
+  claim result.is_free.size == faces.size and result.is_free.all(is_free => is_free)
+  claim result.lists_all_but(none)
+
   var free = FreeFaces { neighbors: neighbors.find(faces), is_free: List.filled(faces.size, true) }
-  for face in reverse 0..faces.size { free.list(face) }
+  for face in reverse 0..faces.size {
+    invariant every later in face..faces.size { free.is_listed(later) }
+
+    free.list(face)
+  }
+
   free
 }
 
@@ -32,11 +49,18 @@ fn FreeFaces.neighbor_count(self, face: Size) -> Size {
 }
 
 fn FreeFaces.list(edit self, face: Size) {
+  claim every other: Size {
+    @is_listed(other) == (other == face or (old self).is_listed(other))
+  }
+
   count = @neighbor_count(face)
   @by_neighbor_count[count].push(face)
 }
 
 fn FreeFaces.remove(edit self, face: Size) {
+  claim @is_free == (old @is_free).with_item_at(face, false)
+  claim if (old self).lists_all_but(face) { @lists_all_but(none) }
+
   @is_free[face] = false
   for index in 0..3 {
     if @across(face, index) is some(other) { @list(other) }
@@ -45,8 +69,18 @@ fn FreeFaces.remove(edit self, face: Size) {
 
 // Strips start at the face with the fewest free neighbors, which is the likeliest to be stranded.
 fn FreeFaces.next_start(edit self) -> Size? {
+  proved require @lists_all_but(none)
+  claim if result is some(face) { @is_free.get(face) == true } else { not @is_free.has(true) }
+  claim @lists_all_but(result)
+
   for count in 0..4 {
+    invariant @lists_all_but(none)
+    invariant every fewer in 0..count { @by_neighbor_count[fewer].is_empty() }
+
     while @by_neighbor_count[count].pop() is some(face) {
+      invariant @lists_all_but(none)
+      invariant every fewer in 0..count { @by_neighbor_count[fewer].is_empty() }
+
       if @is_free[face] { return face }
     }
   }
@@ -67,9 +101,63 @@ fn FreeFaces.choose(self, straight: Size?, turn: Size?) -> Size? {
   if @neighbor_count(aside) < @neighbor_count(ahead) { aside } else { ahead }
 }
 
+// How many copies of a face are still to be placed.
+spec fn copies_left(faces: [Face], is_free: [Bool], wanted: Face) -> Int {
+  require is_free.size == faces.size
+
+  if faces.is_empty() { return 0 }
+  last = faces.size - 1
+  copies_left(faces[..last], is_free[..last], wanted)
+    + Int(is_free[last] and standard(faces[last]) == wanted)
+}
+
+proof fn all_or_none_left(faces: [Face], is_free: [Bool]) {
+  require is_free.size == faces.size
+  claim if is_free.all(flag => flag) {
+    every wanted: Face {
+      copies_left(faces, is_free, wanted) == faces.map(standard).count_of(wanted)
+    }
+  }
+
+  claim if not is_free.has(true) {
+    every wanted: Face { copies_left(faces, is_free, wanted) == 0 }
+  }
+}
+
+proof fn one_fewer_left(faces: [Face], is_free: [Bool], placed: Size) {
+  require is_free.size == faces.size, is_free.get(placed) == true
+  claim every wanted: Face {
+    copies_left(faces, is_free.with_item_at(placed, false), wanted)
+      == copies_left(faces, is_free, wanted) - Int(standard(faces[placed]) == wanted)
+  }
+}
+
 fn grow_strip(edit free: FreeFaces, faces: [Face], first: Size) -> Strip {
+  proved require faces.all(is_visible) and free.is_free.size == faces.size
+  proved require free.is_free.get(first) == true and free.lists_all_but(first)
+  claim free.is_free.size == faces.size and free.lists_all_but(none)
+
+  // The strip draws just the faces that it took.
+  claim every wanted: Face {
+    faces_of(result).count_of(wanted) + copies_left(faces, free.is_free, wanted)
+      == copies_left(faces, old free.is_free, wanted)
+  }
+
+  claim strip_size(result) <= 10 * faces_of(result).size
+
   var grown = strip.start(faces[first], free.first_corner(first)), face = first
   loop {
+    invariant free.is_free.size == faces.size and free.is_free.get(face) == true
+    invariant free.lists_all_but(face)
+    invariant strip_size(grown) <= 10 * faces_of(grown).size
+
+    // The latest face is on the strip, but is still marked as free.
+    invariant every wanted: Face {
+      faces_of(grown).count_of(wanted) + copies_left(faces, free.is_free, wanted)
+        == copies_left(faces, old free.is_free, wanted) + Int(standard(faces[face]) == wanted)
+    }
+
+    proof one_fewer_left(faces, free.is_free, face)
     free.remove(face)
     if not strip.has_room(grown) { return grown }
 
@@ -89,7 +177,28 @@ fn index_of(face: Face, corner: u16) -> Size {
 
 // Each face has to have three different corners, whose numbers fit in 16 bits.
 pub fn grow_strips(faces: [Face]) -> List<Strip> {
+  proved require faces.all(is_visible)
+
+  // Each face is drawn by exactly one strip, with its facing and material, and nothing else is.
+  claim is_permutation(result.flat_map(faces_of), faces.map(standard))
+
+  // The old writer takes 10 bytes for each face.
+  claim result.sum(strip_size) <= 10 * faces.size
+
   var free = FreeFaces.new(faces), strips = List<Strip>()
-  while free.next_start() is some(first) { strips.push(grow_strip(edit free, faces, first)) }
+  proof all_or_none_left(faces, free.is_free)
+  while free.next_start() is some(first) {
+    invariant free.is_free.size == faces.size and free.lists_all_but(none)
+    invariant strips.sum(strip_size) <= 10 * strips.flat_map(faces_of).size
+    invariant every wanted: Face {
+      strips.flat_map(faces_of).count_of(wanted) + copies_left(faces, free.is_free, wanted)
+        == faces.map(standard).count_of(wanted)
+    }
+
+    strips.push(grow_strip(edit free, faces, first))
+  }
+
+  proof all_or_none_left(faces, free.is_free)
+  prove is_permutation(strips.flat_map(faces_of), faces.map(standard))
   strips
 }

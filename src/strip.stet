@@ -1,17 +1,7 @@
 // Builds one strip, a face at a time.
 
-import ./format { Strip, max_strip_length }
+import ./format { Strip, drawn, max_strip_length }
 import ./mesh { Face }
-
-// The triangles that FORMAT.md says a strip has, as their corner numbers.
-spec fn drawn(numbers: [u16]) -> [(u16, u16, u16)] {
-  size = numbers.size
-  if size < 3 { return [] }
-  (older, newer, last) = (numbers[size - 3], numbers[size - 2], numbers[size - 1])
-  before = drawn(numbers[..size - 1])
-  if older == newer or newer == last or last == older { return before }
-  before + [if size % 2 == 1 { (older, newer, last) } else { (newer, older, last) }]
-}
 
 // Whether the triangle has the face's corners, in the same order around it.
 spec fn shows(triangle: (u16, u16, u16), face: Face) -> Bool {
@@ -28,10 +18,28 @@ spec fn adds(before: [(u16, u16, u16)], after: [(u16, u16, u16)], face: Face) ->
     and shows(after[before.size], face)
 }
 
-spec fn is_visible(face: Face) -> Bool {
+pub spec fn is_visible(face: Face) -> Bool {
   face.corners[0] != face.corners[1]
     and face.corners[1] != face.corners[2]
     and face.corners[2] != face.corners[0]
+}
+
+// A face, started at its least corner, so that it's the same wherever a strip starts it.
+pub spec fn standard(face: Face) -> Face {
+  (a, b, c) = (face.corners[0], face.corners[1], face.corners[2])
+  Face {
+    ..face,
+    corners: if a < b and a < c { [a, b, c] } else if b < c { [b, c, a] } else { [c, a, b] },
+  }
+}
+
+pub spec fn face_of(triangle: (u16, u16, u16), material: u16) -> Face {
+  standard(Face { corners: [triangle.0, triangle.1, triangle.2], material })
+}
+
+pub spec fn faces_of(strip: Strip) -> [Face] {
+  opaque
+  drawn(strip.numbers).map(triangle => face_of(triangle, strip.material))
 }
 
 // Makes a strip of one face, which begins with its corner at index `first`.
@@ -39,6 +47,7 @@ pub fn start(face: Face, first: Size) -> Strip {
   require first < 3
   claim result.material == face.material and result.numbers.size == 3
   claim if is_visible(face) { adds([], drawn(result.numbers), face) }
+  claim if is_visible(face) { faces_of(result) == [standard(face)] }
 
   (a, b, c) = (face.corners[first], face.corners[(first + 1) % 3], face.corners[(first + 2) % 3])
   Strip { material: face.material, numbers: [u16(a), u16(b), u16(c)] }
@@ -57,6 +66,8 @@ pub fn attach(edit strip: Strip, face: Face) -> Bool {
   claim if result and is_visible(face) {
     adds(drawn(old strip.numbers), drawn(strip.numbers), face)
   }
+
+  claim if result and is_visible(face) { faces_of(strip) == faces_of(old strip) + [standard(face)] }
 
   // This is 4 bytes at most, where the old writer takes 10.
   claim strip.numbers.size <= old strip.numbers.size + 2

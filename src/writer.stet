@@ -7,6 +7,8 @@ import ./mesh
 import ./model { CornerLimit, Triangle }
 
 fn make_chunk(triangles: [Triangle]) -> Chunk {
+  proved require triangles.all(triangle => triangle.is_visible())
+
   welded = mesh.weld(triangles)
   Chunk { corners: welded.corners, strips: growing.grow_strips(welded.faces) }
 }
