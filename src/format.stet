@@ -12,16 +12,6 @@ pub data Strip { material: Material, numbers: List<u16> }
 
 pub data Chunk { corners: List<Corner>, strips: List<Strip> } where corners.size <= max_corners
 
-// The triangles that FORMAT.md says a strip has, as their corner numbers.
-pub spec fn drawn(numbers: [u16]) -> [(u16, u16, u16)] {
-  size = numbers.size
-  if size < 3 { return [] }
-  (older, newer, last) = (numbers[size - 3], numbers[size - 2], numbers[size - 1])
-  before = drawn(numbers[..size - 1])
-  if older == newer or newer == last or last == older { return before }
-  before + [if size % 2 == 1 { (older, newer, last) } else { (newer, older, last) }]
-}
-
 pub spec fn strip_size(strip: Strip) -> Int { 4 + 2 * strip.numbers.size }
 
 pub fn encode(chunks: [Chunk]) -> List<u8> {

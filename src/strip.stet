@@ -1,7 +1,8 @@
 // Builds one strip, a face at a time.
 
-import ./format { Strip, drawn, max_strip_length }
+import ./format { Strip, max_strip_length }
 import ./mesh { Face }
+import ./reading { drawn }
 
 // Whether the triangle has the face's corners, in the same order around it.
 spec fn shows(triangle: (u16, u16, u16), face: Face) -> Bool {
