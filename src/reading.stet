@@ -11,6 +11,8 @@ pub spec fn read_file(file: [u8]) -> [Triangle] fails Unreadable {
 }
 
 pub spec fn read_chunks(bytes: [u8], count: Int) -> [Triangle] fails Unreadable {
+  decreases count
+
   if count <= 0 {
     return if bytes.is_empty() { [] } else { fail Unreadable {} }
   }
@@ -51,6 +53,8 @@ pub spec fn read_corner(bytes: [u8]) -> Corner {
 }
 
 pub spec fn read_strips(bytes: [u8], count: Int, corners: [Corner]) -> Part fails Unreadable {
+  decreases count
+
   if count <= 0 { return Part { triangles: [], rest: bytes } }
   first = read_strip(bytes, corners)
   others = read_strips(first.rest, count - 1, corners)
