@@ -132,6 +132,10 @@ proof fn one_fewer_left(faces: [Face], is_free: [Bool], placed: Size) {
   }
 }
 
+pub spec fn keeps_to_corners(grown: Strip, faces: [Face]) -> Bool {
+  every number in grown.numbers { faces.any(face => face.has_corner(number)) }
+}
+
 fn grow_strip(edit free: FreeFaces, faces: [Face], first: Size) -> Strip {
   proved require faces.all(is_visible) and free.is_free.size == faces.size
   proved require free.is_free.get(first) == true and free.lists_all_but(first)
@@ -144,12 +148,14 @@ fn grow_strip(edit free: FreeFaces, faces: [Face], first: Size) -> Strip {
   }
 
   claim strip_size(result) <= 10 * faces_of(result).size
+  claim keeps_to_corners(result, faces)
 
   var grown = strip.start(faces[first], free.first_corner(first)), face = first
   loop {
     invariant free.is_free.size == faces.size and free.is_free.get(face) == true
     invariant free.lists_all_but(face)
     invariant strip_size(grown) <= 10 * faces_of(grown).size
+    invariant keeps_to_corners(grown, faces)
 
     // The latest face is on the strip, but is still marked as free.
     invariant every wanted: Face {
@@ -181,6 +187,7 @@ pub fn grow_strips(faces: [Face]) -> List<Strip> {
 
   // Each face is drawn by exactly one strip, with its facing and material, and nothing else is.
   claim is_permutation(result.flat_map(faces_of), faces.map(standard))
+  claim every grown in result { keeps_to_corners(grown, faces) }
 
   // The old writer takes 10 bytes for each face.
   claim result.sum(strip_size) <= 10 * faces.size
@@ -190,6 +197,7 @@ pub fn grow_strips(faces: [Face]) -> List<Strip> {
   while free.next_start() is some(first) {
     invariant free.is_free.size == faces.size and free.lists_all_but(none)
     invariant strips.sum(strip_size) <= 10 * strips.flat_map(faces_of).size
+    invariant every grown in strips { keeps_to_corners(grown, faces) }
     invariant every wanted: Face {
       strips.flat_map(faces_of).count_of(wanted) + copies_left(faces, free.is_free, wanted)
         == faces.map(standard).count_of(wanted)

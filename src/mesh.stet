@@ -5,6 +5,10 @@ import ./model { Corner, Material, Triangle, corners_of, with_corner }
 // A triangle whose corners are given by their numbers.
 pub data Face { corners: [Size; 3], material: Material }
 
+pub spec fn Face.has_corner(self, number: Int) -> Bool {
+  number == @corners[0] or number == @corners[1] or number == @corners[2]
+}
+
 pub type Mesh {
   pub readonly corners: List<Corner>,
   pub readonly faces: List<Face>,

@@ -48,6 +48,7 @@ pub fn start(face: Face, first: Size) -> Strip {
   require first < 3
   claim result.material == face.material and result.numbers.size == 3
   claim if is_visible(face) { adds([], drawn(result.numbers), face) }
+  claim every number in result.numbers { face.has_corner(number) }
   claim if is_visible(face) { faces_of(result) == [standard(face)] }
 
   (a, b, c) = (face.corners[first], face.corners[(first + 1) % 3], face.corners[(first + 2) % 3])
@@ -62,6 +63,7 @@ pub fn has_room(strip: Strip) -> Bool { strip.numbers.size + 2 <= max_strip_leng
 pub fn attach(edit strip: Strip, face: Face) -> Bool {
   require has_room(strip)
   claim strip.material == old strip.material
+  claim every number in strip.numbers { (old strip.numbers).has(number) or face.has_corner(number) }
   claim if not result { strip == old strip }
   claim if result { strip.material == face.material }
   claim if result and is_visible(face) {
