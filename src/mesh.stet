@@ -9,6 +9,12 @@ pub spec fn Face.has_corner(self, number: Int) -> Bool {
   number == @corners[0] or number == @corners[1] or number == @corners[2]
 }
 
+pub spec fn Face.has_edge(self, from: Int, to: Int) -> Bool {
+  (from == @corners[0] and to == @corners[1])
+    or (from == @corners[1] and to == @corners[2])
+    or (from == @corners[2] and to == @corners[0])
+}
+
 pub type Mesh {
   pub readonly corners: List<Corner>,
   pub readonly faces: List<Face>,
