@@ -3,8 +3,8 @@
 
 import ./format { Strip, strip_size }
 import ./mesh { Face }
-import ./neighbors { Neighbors }
-import ./strip { faces_of, is_visible, standard }
+import ./neighbors { Neighbors, are_neighbors }
+import ./strip { can_follow, ends_with, faces_of, has_small_numbers, is_visible, standard }
 
 // The faces that aren't in a strip yet.
 type FreeFaces {
@@ -14,6 +14,11 @@ type FreeFaces {
   // and its older entries are skipped.
   by_neighbor_count: [List<Size>; 4] = [[], [], [], []],
 }
+  claim @neighbors.size == @is_free.size
+  claim every across in @neighbors, index in 0..3 {
+    if across[index] is some(other) { other < @is_free.size }
+  }
+  claim every count in 0..4 { @by_neighbor_count[count].all(face => face < @is_free.size) }
 
 spec fn FreeFaces.is_listed(self, face: Int) -> Bool {
   any count in 0..4 { @by_neighbor_count[count].has(face) }
@@ -26,7 +31,7 @@ spec fn FreeFaces.lists_all_but(self, placing: Size?) -> Bool {
 
 fn FreeFaces.new(faces: [Face]) -> FreeFaces {
   claim result.is_free.size == faces.size and result.is_free.all(is_free => is_free)
-  claim result.lists_all_but(none)
+  claim result.lists_all_but(none) and are_neighbors(faces, result.neighbors)
 
   var free = FreeFaces { neighbors: neighbors.find(faces), is_free: List.filled(faces.size, true) }
   for face in reverse 0..faces.size {
@@ -40,15 +45,21 @@ fn FreeFaces.new(faces: [Face]) -> FreeFaces {
 
 // The free face across the edge that's opposite this face's corner at `index`.
 fn FreeFaces.across(self, face: Size, index: Size) -> Size? {
+  proved require face < @is_free.size and index < 3
+
   other = try @neighbors[face][index]
   if @is_free[other] { other } else { none }
 }
 
 fn FreeFaces.neighbor_count(self, face: Size) -> Size {
+  proved require face < @is_free.size
+  claim result <= 3
+
   @neighbors[face].count(neighbor => neighbor is some(other) and @is_free[other])
 }
 
 fn FreeFaces.list(edit self, face: Size) {
+  proved require face < @is_free.size
   claim every other: Size {
     @is_listed(other) == (other == face or (old self).is_listed(other))
   }
@@ -58,6 +69,7 @@ fn FreeFaces.list(edit self, face: Size) {
 }
 
 fn FreeFaces.remove(edit self, face: Size) {
+  proved require face < @is_free.size
   claim @is_free == (old @is_free).with_item_at(face, false)
   claim if (old self).lists_all_but(face) { @lists_all_but(none) }
 
@@ -90,12 +102,18 @@ fn FreeFaces.next_start(edit self) -> Size? {
 
 // Which corner to begin a strip with, so that it heads for the loneliest neighbor.
 fn FreeFaces.first_corner(self, face: Size) -> Size {
+  proved require face < @is_free.size
+  claim result < 3
+
   counts = [0, 1, 2].map(index => @across(face, index).map(other => @neighbor_count(other)) else 4)
   counts.find_min_by(count => count) else panic("a face has three corners")
 }
 
 // Picks the lonelier of two ways on. A tie goes straight, which is cheaper.
 fn FreeFaces.choose(self, straight: Size?, turn: Size?) -> Size? {
+  proved require if straight is some(face) { face < @is_free.size }
+  proved require if turn is some(face) { face < @is_free.size }
+
   ahead = straight else return turn
   aside = turn else return ahead
   if @neighbor_count(aside) < @neighbor_count(ahead) { aside } else { ahead }
@@ -137,9 +155,13 @@ pub spec fn keeps_to_corners(grown: Strip, faces: [Face]) -> Bool {
 }
 
 fn grow_strip(edit free: FreeFaces, faces: [Face], first: Size) -> Strip {
-  proved require faces.all(is_visible) and free.is_free.size == faces.size
+  proved require faces.all(is_visible) and faces.all(has_small_numbers)
+  proved require are_neighbors(faces, free.neighbors)
   proved require free.is_free.get(first) == true and free.lists_all_but(first)
-  claim free.is_free.size == faces.size and free.lists_all_but(none)
+  claim never panics
+  claim terminates
+  claim free.neighbors == old free.neighbors and free.lists_all_but(none)
+  claim free.is_free.count_of(true) < (old free.is_free).count_of(true)
 
   // The strip draws just the faces that it took.
   claim every wanted: Face {
@@ -152,8 +174,11 @@ fn grow_strip(edit free: FreeFaces, faces: [Face], first: Size) -> Strip {
 
   var grown = strip.start(faces[first], free.first_corner(first)), face = first
   loop {
+    decreases free.is_free.count_of(true)
     invariant free.is_free.size == faces.size and free.is_free.get(face) == true
-    invariant free.lists_all_but(face)
+    invariant free.lists_all_but(face) and free.neighbors == old free.neighbors
+    invariant free.is_free.count_of(true) <= (old free.is_free).count_of(true)
+    invariant ends_with(grown, faces[face])
     invariant strip_size(grown) <= 10 * faces_of(grown).size
     invariant keeps_to_corners(grown, faces)
 
@@ -172,18 +197,24 @@ fn grow_strip(edit free: FreeFaces, faces: [Face], first: Size) -> Strip {
     ends = grown.numbers.last_items(3)
     straight = free.across(face, index_of(faces[face], ends[0]))
     turn = free.across(face, index_of(faces[face], ends[1]))
+    prove if straight is some(other) { can_follow(grown, faces[other]) }
+    prove if turn is some(other) { can_follow(grown, faces[other]) }
     face = free.choose(straight, turn) else return grown
     if not strip.attach(edit grown, faces[face]) { panic("a neighbor always fits on the strip") }
   }
 }
 
 fn index_of(face: Face, corner: u16) -> Size {
+  proved require face.has_corner(corner)
+  claim result < 3 and face.corners[result] == corner
+
   face.corners.find(corner) else panic("a strip ends with the corners of its last face")
 }
 
-// Each face has to have three different corners, whose numbers fit in 16 bits.
 pub fn grow_strips(faces: [Face]) -> List<Strip> {
-  proved require faces.all(is_visible)
+  proved require faces.all(is_visible) and faces.all(has_small_numbers)
+  claim never panics
+  claim terminates
 
   // Each face is drawn by exactly one strip, with its facing and material, and nothing else is.
   claim is_permutation(result.flat_map(faces_of), faces.map(standard))
@@ -195,7 +226,8 @@ pub fn grow_strips(faces: [Face]) -> List<Strip> {
   var free = FreeFaces.new(faces), strips = List<Strip>()
   proof all_or_none_left(faces, free.is_free)
   while free.next_start() is some(first) {
-    invariant free.is_free.size == faces.size and free.lists_all_but(none)
+    decreases free.is_free.count_of(true)
+    invariant are_neighbors(faces, free.neighbors) and free.lists_all_but(none)
     invariant strips.sum(strip_size) <= 10 * strips.flat_map(faces_of).size
     invariant every grown in strips { keeps_to_corners(grown, faces) }
     invariant every wanted: Face {

@@ -10,7 +10,7 @@ type Edge { from: Size, to: Size, material: Material }
 type Side { face: Size, opposite: Size }
 
 // Whether `other` has the face's material, and runs backward along the edge opposite that corner.
-spec fn lies_across(face: Face, opposite: Int, other: Face) -> Bool {
+pub spec fn lies_across(face: Face, opposite: Int, other: Face) -> Bool {
   require 0 <= opposite < 3
 
   other.material == face.material

@@ -43,9 +43,36 @@ pub spec fn faces_of(strip: Strip) -> [Face] {
   drawn(strip.numbers).map(triangle => face_of(triangle, strip.material))
 }
 
+pub spec fn has_small_numbers(face: Face) -> Bool {
+  face.corners[0] < 65_536 and face.corners[1] < 65_536 and face.corners[2] < 65_536
+}
+
+// Whether the strip's last three corners draw the face.
+pub spec fn ends_with(strip: Strip, face: Face) -> Bool {
+  size = strip.numbers.size
+  (older, newer, last) = (strip.numbers[size - 3], strip.numbers[size - 2], strip.numbers[size - 1])
+  strip.material == face.material
+    and shows(if size % 2 == 1 { (older, newer, last) } else { (newer, older, last) }, face)
+}
+
+// Whether the face has the strip's material, and runs backward along one of its two open edges.
+pub spec fn can_follow(strip: Strip, face: Face) -> Bool {
+  size = strip.numbers.size
+  (older, newer, last) = (strip.numbers[size - 3], strip.numbers[size - 2], strip.numbers[size - 1])
+  strip.material == face.material
+    and if size % 2 == 1 {
+      face.has_edge(last, newer) or face.has_edge(older, last)
+    } else {
+      face.has_edge(newer, last) or face.has_edge(last, older)
+    }
+}
+
 // Makes a strip of one face, which begins with its corner at index `first`.
 pub fn start(face: Face, first: Size) -> Strip {
   require first < 3
+  proved require has_small_numbers(face)
+  claim never panics
+  claim ends_with(result, face)
   claim result.material == face.material and result.numbers.size == 3
   claim if is_visible(face) { adds([], drawn(result.numbers), face) }
   claim every number in result.numbers { face.has_corner(number) }
@@ -62,6 +89,10 @@ pub fn has_room(strip: Strip) -> Bool { strip.numbers.size + 2 <= max_strip_leng
 // false if it doesn't, or if the strip would show it from behind or with another material.
 pub fn attach(edit strip: Strip, face: Face) -> Bool {
   require has_room(strip)
+  proved require has_small_numbers(face)
+  claim never panics
+  claim result == can_follow(old strip, face)
+  claim if result { ends_with(strip, face) }
   claim strip.material == old strip.material
   claim every number in strip.numbers { (old strip.numbers).has(number) or face.has_corner(number) }
   claim if not result { strip == old strip }
