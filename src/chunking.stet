@@ -58,6 +58,7 @@ spec fn Packer.fits(self, triangle: Triangle) -> Bool {
 }
 
 fn Packer.has_room_for(self, face: Face) -> Bool {
+  proved require @mesh.faces.has(face)
   claim every index, other in @mesh.faces {
     if other == face { result == @fits(@mesh.triangles[index]) }
   }
@@ -70,6 +71,9 @@ fn Packer.has_room_for(self, face: Face) -> Bool {
 // Adds a face to the last group, or starts a new group if it doesn't fit there.
 fn Packer.add(edit self, index: Size, face: Face) {
   proved require @mesh.faces.get(index) == face
+  proved require @overhead <= 68 * @mesh.faces.size
+  claim never panics
+  claim @overhead <= old @overhead + 68  // A face needs at most a header and three corners.
   claim @packed() == (old self).packed() + [index]
   claim @mesh == old @mesh and @limit == old @limit
   claim if (old self).matches_old_writer(index) { @matches_old_writer(index + 1) }
@@ -94,6 +98,7 @@ spec fn Packer.matches_old_writer(self, count: Int) -> Bool {
 }
 
 fn Packer.start_group(edit self) {
+  proved require @overhead < 1 << 62
   claim @groups == old @groups + [[]] and @overhead == old @overhead + 8
   claim @mesh == old @mesh and @limit == old @limit and @room == @limit
 
@@ -105,7 +110,7 @@ fn Packer.start_group(edit self) {
 
 fn Packer.add_to_last_group(edit self, index: Size, face: Face) {
   proved require @mesh.faces.get(index) == face
-  proved require @fits(@mesh.triangles[index])
+  proved require @fits(@mesh.triangles[index]) and @overhead < 1 << 62
   spec last = old @groups.size - 1
   spec had = corners_in(old @mesh.triangles, (old @groups)[last])
   claim @groups.size == old @groups.size
@@ -144,7 +149,7 @@ fn pack_in_order(mesh: Mesh, limit: CornerLimit) -> Packer {
   for index, face in mesh.faces {
     invariant packer.mesh == mesh and packer.limit == limit
     invariant packer.packed() == range_list(0, index)
-    invariant packer.matches_old_writer(index)
+    invariant packer.matches_old_writer(index) and packer.overhead <= 68 * index
 
     packer.add(index, face)
   }
@@ -154,15 +159,39 @@ fn pack_in_order(mesh: Mesh, limit: CornerLimit) -> Packer {
 
 // The faces at each corner, as linked lists. The entry for corner k of face f is 3 * f + k.
 type FacesByCorner { first: List<Size?>, next: List<Size?> }
+  claim every link in @first {
+    if link is some(entry) { entry < @next.size }
+  }
+  claim every from, link in @next {
+    if link is some(entry) { from < entry < @next.size }
+  }
+
+// This falls at each pop, since links only lead forward.
+spec fn FacesByCorner.distance_left(self) -> Int {
+  claim result >= 0
+
+  end = @next.size
+  @first.sum(link => if link is some(entry) { end - entry } else { 0 })
+}
 
 fn FacesByCorner.new(mesh: Mesh) -> FacesByCorner {
+  claim result.first.size == mesh.corners.size and result.next.size == 3 * mesh.faces.size
+
   var lists = FacesByCorner {
     first: List.filled(mesh.corners.size, none),
     next: List.filled(3 * mesh.faces.size, none),
   }
 
   for index, face in reverse mesh.faces {
-    for k, corner in face.corners {
+    invariant every link in lists.first {
+      if link is some(entry) { 3 * index <= entry }
+    }
+
+    for k, corner in reverse face.corners {
+      invariant every link in lists.first {
+        if link is some(entry) { 3 * index + k <= entry }
+      }
+
       lists.next[3 * index + k] = lists.first[corner]
       lists.first[corner] = 3 * index + k
     }
@@ -173,6 +202,10 @@ fn FacesByCorner.new(mesh: Mesh) -> FacesByCorner {
 
 // Removes one of a corner's faces from its list, so that a corner with very many is only read once.
 fn FacesByCorner.pop(edit self, corner: Size) -> Size? {
+  proved require corner < @first.size
+  claim if result is some(face) { 3 * face < @next.size }
+  claim @distance_left() + Int(result is not none) <= (old self).distance_left()
+
   entry = try @first[corner]
   @first[corner] = @next[entry]
   entry / 3
@@ -185,9 +218,22 @@ const faces_per_turn = 16
 
 // The corners that a group is spreading from.
 type Frontier { corners: Deque<Size> = Deque(), given_this_turn: Size = 0 }
+  claim @given_this_turn <= faces_per_turn
+
+spec fn Frontier.is_within(self, corner_count: Int) -> Bool {
+  every corner in @corners { corner < corner_count }
+}
 
 fn Frontier.next_face(edit self, edit waiting: FacesByCorner) -> Size? {
+  proved require @is_within(waiting.first.size)
+  claim @is_within(waiting.first.size)
+  claim if result is some(face) { 3 * face < waiting.next.size }
+  claim waiting.distance_left() + Int(result is not none) <= (old waiting).distance_left()
+
   loop {
+    invariant @is_within(waiting.first.size)
+    invariant waiting.distance_left() <= (old waiting).distance_left()
+
     corner = try @corners.first()
     if @given_this_turn == faces_per_turn {
       @corners.push_back(corner)
@@ -234,13 +280,19 @@ fn pack_in_patches(mesh: Mesh, limit: CornerLimit) -> Packer {
     invariant packer.mesh == mesh and packer.limit == limit
     invariant is_packed.size == mesh.faces.size and lists_once(packer.packed(), is_packed)
     invariant every i in 0..seed { is_packed[i] }
+    invariant frontier.is_within(mesh.corners.size)
+    invariant packer.overhead <= 68 * is_packed.count_of(true)
 
     var next: Size? = seed
     while next is some(index) {
+      decreases waiting.distance_left() + Int(next is not none)
       invariant packer.mesh == mesh and packer.limit == limit
       invariant is_packed.size == mesh.faces.size and lists_once(packer.packed(), is_packed)
       invariant every i in 0..seed { is_packed[i] }
+      invariant frontier.is_within(mesh.corners.size)
+      invariant packer.overhead <= 68 * is_packed.count_of(true)
       invariant next == seed or is_packed[seed]
+      invariant if next is some(face) { face < mesh.faces.size }
 
       if not is_packed[index] {
         face = mesh.faces[index]
@@ -272,6 +324,8 @@ pub fn split(mesh: Mesh, limit: CornerLimit) -> List<Group> {
   claim is_permutation(result.flat_map(group => group), range_list(0, mesh.faces.size))
   claim every group in result { corners_in(mesh.triangles, group).size <= limit }
   claim overhead_of(mesh.triangles, result) <= old_chunks(mesh.triangles, limit).overhead
+  claim never panics
+  claim terminates
 
   var best = pack_in_order(mesh, limit)
   in_patches = pack_in_patches(mesh, limit)

@@ -38,7 +38,7 @@ pub fn encode(chunks: [Chunk]) -> List<u8> {
   claim result.size == 8 + chunks.sum(chunk_size)
 
   var file = copy "STRP".bytes
-  file.put_le32(u32(chunks.size))
+  file.put_le32(stored_count(chunks.size))
   for at, chunk in chunks {
     invariant file == "STRP".bytes + u32_form(chunks.size) + chunks[..at].flat_map(chunk_form)
     invariant file.size == 8 + chunks[..at].sum(chunk_size)
@@ -56,7 +56,7 @@ fn put_chunk(edit file: List<u8>, chunk: Chunk) {
   claim file.size == old file.size + chunk_size(chunk)
 
   file.put_le32(u32(chunk.corners.size))
-  file.put_le32(u32(chunk.strips.size))
+  file.put_le32(stored_count(chunk.strips.size))
   spec before_corners = file
   for at, corner in chunk.corners {
     invariant file == before_corners + chunk.corners[..at].flat_map(corner_form)
@@ -94,4 +94,8 @@ fn put_strip(edit file: List<u8>, strip: Strip) {
 
     file.put_le16(number)
   }
+}
+
+fn stored_count(count: Size) -> u32 {
+  u32.of(count) else panic("the format can't count that many chunks or strips")
 }

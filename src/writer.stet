@@ -36,6 +36,10 @@ pub fn write(triangles: [Triangle], limit: CornerLimit) -> List<u8> {
 
   claim result.size <= legacy.old_size(triangles, limit)
 
+  // Every model gets a file, unless its chunks or a chunk's strips overflow the format's 32 bits.
+  claim terminates
+  claim never panics except [format.stored_count]
+
   var chunks = List<Chunk>()
   groups = chunking.split(mesh.weld(triangles), limit)
   for at, group in groups {
