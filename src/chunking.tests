@@ -1,4 +1,5 @@
 import random
+import ./legacy { Legacy }
 import ./mesh { weld }
 import ./samples { Sketch, SmallLimit, triangle }
 import ./shapes
@@ -33,4 +34,13 @@ test "the model's own order is kept when patches would cost more" {
   mesh = weld([triangle(0, 1, 2), triangle(2, 1, 3), triangle(0, 4, 5), triangle(5, 4, 6)])
   expect pack_in_patches(mesh, 4).overhead > pack_in_order(mesh, 4).overhead
   expect split(mesh, 4) == [[0, 1], [2, 3]]
+}
+
+// legacy.old_size is too slow to run on a model this large, but pack_in_order is proved to match
+// it.
+test "the old writer's size is as the proofs suppose at the real limit too" {
+  var triangles = List.filled_by(65_534, i => triangle(i, i + 1, i + 2))
+  triangles.push(each(triangle(5, 3, 1), triangle(0, 1, 65_536), triangle(65_536, 0, 65_536)))
+  expect Legacy.write(triangles, 65_536).size
+    == 8 + pack_in_order(weld(triangles), 65_536).overhead + 10 * triangles.size
 }

@@ -4,6 +4,7 @@
 The files are judged by a second reader, written from FORMAT.md, that shares no code with the program.
 """
 import os
+import random
 import struct
 import subprocess
 from collections import Counter
@@ -65,3 +66,23 @@ for faces in [pages * 4, [(0, 1, 2)] * 250_000, [(0, 1, 2), (0, 2, 1)] * 125_000
         old.writelines(struct.pack("<5H", 0, 3, *face) for face in faces)
     run("repack", "old", "new")
     check(largest_share=1, fewest_chunks=1)
+
+# Neither writer would make this. Its chunks are full of corners that are stored twice, and its strips
+# are as long as they can be. The texture coordinates are 0, -0, and quiet and signaling NaNs.
+rng = random.Random(1)
+odd_floats = [0, 0x80000000, 0x7FC00000, 0x7F800001]
+with open("old", "wb") as old:
+    old.write(struct.pack("<4sIII", b"STRP", 4, 0, 0))
+    for chunk in range(3):
+        old.write(struct.pack("<II", 65536, 2))
+        for n in [*range(32768)] * 2:
+            old.write(struct.pack("<3f2I", n // 16, chunk, 0, odd_floats[n % 4], odd_floats[n // 4 % 4]))
+        for material in [0, 65535]:
+            numbers = []
+            while len(numbers) < 65535:
+                first = rng.randrange(65536)
+                part = [(first + i) % 65536 for i in range(rng.randrange(3, 40))]
+                numbers += [part[0], *part, part[-1] ^ rng.choice([0, 32768])]
+            old.write(struct.pack("<65537H", material, 65535, *numbers[:65535]))
+run("repack", "old", "new")
+check(largest_share=0.7, fewest_chunks=2)
