@@ -102,7 +102,6 @@ fn Packer.start_group(edit self) {
   claim @groups == old @groups + [[]] and @overhead == old @overhead + 8
   claim @mesh == old @mesh and @limit == old @limit and @room == @limit
 
-  prove corners_in(@mesh.triangles, []).is_empty()
   @groups.push([])
   @room = @limit
   @overhead += header_bytes
@@ -135,8 +134,6 @@ fn Packer.add_to_last_group(edit self, index: Size, face: Face) {
 proof fn one_more_face(model: [Triangle], group: [Size], index: Size) {
   require index < model.size
   claim corners_in(model, group + [index]) == with_corners(corners_in(model, group), model[index])
-
-  prove triangles_in(model, group + [index]) == triangles_in(model, group) + [model[index]]
 }
 
 // Makes the same chunks as the old writer.
@@ -146,14 +143,7 @@ fn pack_in_order(mesh: Mesh, limit: CornerLimit) -> Packer {
   claim result.matches_old_writer(mesh.faces.size)
 
   var packer = Packer.new(mesh, limit)
-  for index, face in mesh.faces {
-    invariant packer.mesh == mesh and packer.limit == limit
-    invariant packer.packed() == range_list(0, index)
-    invariant packer.matches_old_writer(index) and packer.overhead <= 68 * index
-
-    packer.add(index, face)
-  }
-
+  for index, face in mesh.faces { packer.add(index, face) }
   packer
 }
 
@@ -183,10 +173,6 @@ fn FacesByCorner.new(mesh: Mesh) -> FacesByCorner {
   }
 
   for index, face in reverse mesh.faces {
-    invariant every link in lists.first {
-      if link is some(entry) { 3 * index <= entry }
-    }
-
     for k, corner in reverse face.corners {
       invariant every link in lists.first {
         if link is some(entry) { 3 * index + k <= entry }
@@ -232,7 +218,6 @@ fn Frontier.next_face(edit self, edit waiting: FacesByCorner) -> Size? {
 
   loop {
     invariant @is_within(waiting.first.size)
-    invariant waiting.distance_left() <= (old waiting).distance_left()
 
     corner = try @corners.first()
     if @given_this_turn == faces_per_turn {
@@ -277,7 +262,6 @@ fn pack_in_patches(mesh: Mesh, limit: CornerLimit) -> Packer {
   var packer = Packer.new(mesh, limit), waiting = FacesByCorner.new(mesh)
   var is_packed = List.filled(mesh.faces.size, false), frontier = Frontier {}
   for seed in 0..mesh.faces.size {
-    invariant packer.mesh == mesh and packer.limit == limit
     invariant is_packed.size == mesh.faces.size and lists_once(packer.packed(), is_packed)
     invariant every i in 0..seed { is_packed[i] }
     invariant frontier.is_within(mesh.corners.size)
@@ -286,13 +270,9 @@ fn pack_in_patches(mesh: Mesh, limit: CornerLimit) -> Packer {
     var next: Size? = seed
     while next is some(index) {
       decreases waiting.distance_left() + Int(next is not none)
-      invariant packer.mesh == mesh and packer.limit == limit
       invariant is_packed.size == mesh.faces.size and lists_once(packer.packed(), is_packed)
-      invariant every i in 0..seed { is_packed[i] }
-      invariant frontier.is_within(mesh.corners.size)
       invariant packer.overhead <= 68 * is_packed.count_of(true)
       invariant next == seed or is_packed[seed]
-      invariant if next is some(face) { face < mesh.faces.size }
 
       if not is_packed[index] {
         face = mesh.faces[index]

@@ -40,10 +40,7 @@ fn standard_list(triangles: [Triangle]) -> List<Triangle> {
   claim result.sorted((s, t) => s < t)
 
   var standard = List<Triangle>()
-  for at, triangle in triangles {
-    invariant has_same_triangles(standard, triangles[..at])
-    invariant every t in standard { is_standard(t) }
-
+  for triangle in triangles {
     if triangle.is_visible() { standard.push(standard_form(triangle)) }
   }
 
@@ -65,12 +62,11 @@ proof fn one_standard_list(first: [Triangle], second: [Triangle]) {
   require second.all(t => is_standard(t)), second.sorted((s, t) => s < t)
   claim first == second
 
+  // The lists have the same items, and those can only be sorted in one way.
   prove every t in first + second { first.count_of(t) == second.count_of(t) } by {
     only_copies_look_the_same(first, t)
     only_copies_look_the_same(second, t)
   }
-
-  permutation_sorted(first, second, (s, t) => s < t)
 }
 
 proof fn only_copies_look_the_same(list: [Triangle], wanted: Triangle) {

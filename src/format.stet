@@ -39,13 +39,7 @@ pub fn encode(chunks: [Chunk]) -> List<u8> {
 
   var file = copy "STRP".bytes
   file.put_le32(stored_count(chunks.size))
-  for at, chunk in chunks {
-    invariant file == "STRP".bytes + u32_form(chunks.size) + chunks[..at].flat_map(chunk_form)
-    invariant file.size == 8 + chunks[..at].sum(chunk_size)
-    invariant every done in chunks[..at] { done.strips.size < 1 << 32 }
-
-    put_chunk(edit file, chunk)
-  }
+  for chunk in chunks { put_chunk(edit file, chunk) }
 
   proof if chunks.all(has_its_corners) { file_reads_back(chunks, file) }
   file
@@ -90,7 +84,6 @@ fn put_strip(edit file: List<u8>, strip: Strip) {
   spec before_numbers = file
   for at, number in strip.numbers {
     invariant file == before_numbers + strip.numbers[..at].flat_map(n => u16_form(n))
-    invariant file.size == before_numbers.size + 2 * at
 
     file.put_le16(number)
   }

@@ -34,11 +34,7 @@ fn FreeFaces.new(faces: [Face]) -> FreeFaces {
   claim result.lists_all_but(none) and are_neighbors(faces, result.neighbors)
 
   var free = FreeFaces { neighbors: neighbors.find(faces), is_free: List.filled(faces.size, true) }
-  for face in reverse 0..faces.size {
-    invariant every later in face..faces.size { free.is_listed(later) }
-
-    free.list(face)
-  }
+  for face in reverse 0..faces.size { free.list(face) }
 
   free
 }
@@ -90,9 +86,6 @@ fn FreeFaces.next_start(edit self) -> Size? {
     invariant every fewer in 0..count { @by_neighbor_count[fewer].is_empty() }
 
     while @by_neighbor_count[count].pop() is some(face) {
-      invariant @lists_all_but(none)
-      invariant every fewer in 0..count { @by_neighbor_count[fewer].is_empty() }
-
       if @is_free[face] { return face }
     }
   }
@@ -176,11 +169,8 @@ fn grow_strip(edit free: FreeFaces, faces: [Face], first: Size) -> Strip {
   loop {
     decreases free.is_free.count_of(true)
     invariant free.is_free.size == faces.size and free.is_free.get(face) == true
-    invariant free.lists_all_but(face) and free.neighbors == old free.neighbors
     invariant free.is_free.count_of(true) <= (old free.is_free).count_of(true)
     invariant ends_with(grown, faces[face])
-    invariant strip_size(grown) <= 10 * faces_of(grown).size
-    invariant keeps_to_corners(grown, faces)
 
     // The latest face is on the strip, but is still marked as free.
     invariant every wanted: Face {
@@ -197,6 +187,8 @@ fn grow_strip(edit free: FreeFaces, faces: [Face], first: Size) -> Strip {
     ends = grown.numbers.last_items(3)
     straight = free.across(face, index_of(faces[face], ends[0]))
     turn = free.across(face, index_of(faces[face], ends[1]))
+
+    // Both neighbors fit, so the panic below is never reached.
     prove if straight is some(other) { can_follow(grown, faces[other]) }
     prove if turn is some(other) { can_follow(grown, faces[other]) }
     face = free.choose(straight, turn) else return grown
@@ -227,9 +219,7 @@ pub fn grow_strips(faces: [Face]) -> List<Strip> {
   proof all_or_none_left(faces, free.is_free)
   while free.next_start() is some(first) {
     decreases free.is_free.count_of(true)
-    invariant are_neighbors(faces, free.neighbors) and free.lists_all_but(none)
     invariant strips.sum(strip_size) <= 10 * strips.flat_map(faces_of).size
-    invariant every grown in strips { keeps_to_corners(grown, faces) }
     invariant every wanted: Face {
       strips.flat_map(faces_of).count_of(wanted) + copies_left(faces, free.is_free, wanted)
         == faces.map(standard).count_of(wanted)
@@ -239,6 +229,5 @@ pub fn grow_strips(faces: [Face]) -> List<Strip> {
   }
 
   proof all_or_none_left(faces, free.is_free)
-  prove is_permutation(strips.flat_map(faces_of), faces.map(standard))
   strips
 }

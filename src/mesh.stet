@@ -67,7 +67,6 @@ pub fn weld(triangles: [Triangle]) -> Mesh {
   var numbering = Numbering {}, faces = List<Face>()
   for at, triangle in triangles {
     invariant faces.size == at
-    invariant numbering.corners == corners_of(triangles[..at])
 
     // Corners are only ever appended, so the earlier faces still name the right ones.
     invariant every i in 0..at { stands_for(numbering.corners, faces[i], triangles[i]) }

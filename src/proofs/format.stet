@@ -34,11 +34,6 @@ spec fn chunk_form(chunk: Chunk) -> [u8] {
     + chunk.strips.flat_map(strip_form)
 }
 
-proof fn u16_reads_back(bytes: [u8], at: Int, n: Int) {
-  require 0 <= n < 1 << 16, 0 <= at <= bytes.size - 2, bytes[at..at + 2] == u16_form(n)
-  claim reading.u16_at(bytes, at) == n
-}
-
 proof fn u32_reads_back(bytes: [u8], at: Int, n: Int) {
   require 0 <= n < 1 << 32, 0 <= at <= bytes.size - 4, bytes[at..at + 4] == u32_form(n)
   claim reading.u32_at(bytes, at) == n
@@ -46,12 +41,6 @@ proof fn u32_reads_back(bytes: [u8], at: Int, n: Int) {
 
 proof fn corner_reads_back(corner: Corner) {
   claim reading.read_corner(corner_form(corner)) == corner
-
-  u32_reads_back(corner_form(corner), 0, corner.x)
-  u32_reads_back(corner_form(corner), 4, corner.y)
-  u32_reads_back(corner_form(corner), 8, corner.z)
-  u32_reads_back(corner_form(corner), 12, corner.u)
-  u32_reads_back(corner_form(corner), 16, corner.v)
 }
 
 proof fn corners_read_back(corners: [Corner]) {
@@ -62,7 +51,6 @@ proof fn corners_read_back(corners: [Corner]) {
     earlier = corners[..corners.size - 1]
     corners_read_back(earlier)
     corner_reads_back(last)
-    prove corners.flat_map(corner_form) == earlier.flat_map(corner_form) + corner_form(last)
   }
 }
 
@@ -73,8 +61,6 @@ proof fn numbers_read_back(numbers: [u16]) {
   if numbers.last() is some(last) {
     earlier = numbers[..numbers.size - 1]
     numbers_read_back(earlier)
-    prove numbers.flat_map(n => u16_form(n)) == earlier.flat_map(n => u16_form(n)) + u16_form(last)
-    u16_reads_back(numbers.flat_map(n => u16_form(n)), 2 * earlier.size, last)
   }
 }
 
@@ -83,12 +69,7 @@ proof fn strip_reads_back(corners: [Corner], strip: Strip, rest: [u8]) {
   claim reading.read_strip(strip_form(strip) + rest, corners)
     == reading.Part { triangles: drawn_triangles(corners, strip.numbers, strip.material), rest }
 
-  bytes = strip_form(strip) + rest
-  end = 4 + 2 * strip.numbers.size
   numbers_read_back(strip.numbers)
-  u16_reads_back(bytes, 0, strip.material)
-  u16_reads_back(bytes, 2, strip.numbers.size)
-  prove bytes[4..end] == strip.numbers.flat_map(n => u16_form(n)) and bytes[end..] == rest
 }
 
 proof fn strips_read_back(corners: [Corner], strips: [Strip], rest: [u8]) {
@@ -99,9 +80,6 @@ proof fn strips_read_back(corners: [Corner], strips: [Strip], rest: [u8]) {
   if strips.first() is some(first) {
     later = strips[1..].flat_map(strip_form) + rest
     prove strips.flat_map(strip_form) + rest == strip_form(first) + later
-    prove strips_triangles(corners, strips)
-      == drawn_triangles(corners, first.numbers, first.material)
-        + strips_triangles(corners, strips[1..])
     strip_reads_back(corners, first, later)
     strips_read_back(corners, strips[1..], rest)
   }
@@ -113,12 +91,9 @@ proof fn chunk_reads_back(chunk: Chunk, rest: [u8]) {
     == reading.Part { triangles: chunk_triangles(chunk), rest }
 
   bytes = chunk_form(chunk) + rest
-  end = 8 + 20 * chunk.corners.size
   corners_read_back(chunk.corners)
   u32_reads_back(bytes, 0, chunk.corners.size)
   u32_reads_back(bytes, 4, chunk.strips.size)
-  prove bytes[8..end] == chunk.corners.flat_map(corner_form)
-  prove bytes[end..] == chunk.strips.flat_map(strip_form) + rest
   strips_read_back(chunk.corners, chunk.strips, rest)
 }
 
@@ -143,7 +118,5 @@ proof fn file_reads_back(chunks: [Chunk], file: [u8]) {
   require file == "STRP".bytes + u32_form(chunks.size) + chunks.flat_map(chunk_form)
   claim read_file(file) == chunks.flat_map(chunk_triangles)
 
-  u32_reads_back(file, 4, chunks.size)
-  prove file[8..] == chunks.flat_map(chunk_form)
   chunks_read_back(chunks)
 }

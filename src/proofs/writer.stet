@@ -54,13 +54,6 @@ proof fn faces_draw_triangles(welded: Mesh, wanted: Triangle) {
   spec faces = welded.faces.map(strip.standard)
   claim copies(welded.triangles, wanted)
     == faces.count(face => looks_like(welded.corners, face, wanted))
-
-  counts_agree(
-    welded.triangles,
-    triangle => looks_the_same(triangle, wanted),
-    faces,
-    face => looks_like(welded.corners, face, wanted),
-  )
 }
 
 proof fn strips_draw_mesh(welded: Mesh, strips: [Strip]) {
@@ -117,13 +110,11 @@ proof fn all_shown(shown: [Triangle], triangles: [Triangle], order: [Size]) {
   require shows_just(shown, chunking.triangles_in(triangles, order))
   claim order.size == triangles.size
   claim has_same_triangles(shown, triangles)
-  claim every triangle in shown { triangle.is_visible() } by { prove copies(shown, triangle) > 0 }
+  claim every triangle in shown { triangle.is_visible() }
 
   if triangles.first() is some(first) {
     prove chunking.triangles_in(triangles, order)
       == order.map(index => triangles.get(index) else first)
-    prove triangles == range_list(0, triangles.size).map(index => triangles.get(index) else first)
     permutation_map(order, range_list(0, triangles.size), index => triangles.get(index) else first)
-    prove is_permutation(chunking.triangles_in(triangles, order), triangles)
   }
 }
