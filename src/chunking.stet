@@ -1,5 +1,7 @@
 // Shares a mesh's faces out among chunks, none of which has too many corners.
 
+part proofs/chunking
+
 import ./format { corner_bytes, header_bytes }
 import ./legacy { old_chunks }
 import ./mesh { Face, Mesh }
@@ -131,11 +133,6 @@ fn Packer.add_to_last_group(edit self, index: Size, face: Face) {
   }
 }
 
-proof fn one_more_face(model: [Triangle], group: [Size], index: Size) {
-  require index < model.size
-  claim corners_in(model, group + [index]) == with_corners(corners_in(model, group), model[index])
-}
-
 // Makes the same chunks as the old writer.
 fn pack_in_order(mesh: Mesh, limit: CornerLimit) -> Packer {
   claim result.mesh == mesh and result.limit == limit
@@ -155,14 +152,6 @@ type FacesByCorner { first: List<Size?>, next: List<Size?> }
   claim every from, link in @next {
     if link is some(entry) { from < entry < @next.size }
   }
-
-// This falls at each pop, since links only lead forward.
-spec fn FacesByCorner.distance_left(self) -> Int {
-  claim result >= 0
-
-  end = @next.size
-  @first.sum(link => if link is some(entry) { end - entry } else { 0 })
-}
 
 fn FacesByCorner.new(mesh: Mesh) -> FacesByCorner {
   claim result.first.size == mesh.corners.size and result.next.size == 3 * mesh.faces.size
@@ -230,27 +219,6 @@ fn Frontier.next_face(edit self, edit waiting: FacesByCorner) -> Size? {
     _ = @corners.pop_front()
     @given_this_turn = 0
   }
-}
-
-// Whether the list has each flagged index once, and no others.
-spec fn lists_once(indexes: [Int], flags: [Bool]) -> Bool {
-  every i: Int { indexes.count_of(i) == Int(flags.get(i) == true) }
-}
-
-proof fn lists_all_once(indexes: [Size], flags: [Bool]) {
-  require lists_once(indexes, flags), flags.all(flag => flag), flags.size <= 1 << 48
-  claim is_permutation(indexes, range_list(0, flags.size))
-
-  prove every i: Int {
-    range_list(0, flags.size).count_of(i) == Int(0 <= i < flags.size)
-  } by {
-    range_has_once(flags.size, i)
-  }
-}
-
-proof fn range_has_once(size: Int, i: Int) {
-  require size >= 0
-  claim range_list(0, size).count_of(i) == Int(0 <= i < size)
 }
 
 // Spreads each group outward from one face, so that it's a compact patch with few corners on its

@@ -1,6 +1,8 @@
 // Covers a chunk's faces with strips. Starting a strip costs 8 bytes and turning one costs 2, so a
 // strip turns to keep going, or to pick up a face that might be left on its own.
 
+part proofs/growing
+
 import ./format { Strip, strip_size }
 import ./mesh { Face }
 import ./neighbors { Neighbors, are_neighbors }
@@ -110,37 +112,6 @@ fn FreeFaces.choose(self, straight: Size?, turn: Size?) -> Size? {
   ahead = straight else return turn
   aside = turn else return ahead
   if @neighbor_count(aside) < @neighbor_count(ahead) { aside } else { ahead }
-}
-
-// How many copies of a face are still to be placed.
-spec fn copies_left(faces: [Face], is_free: [Bool], wanted: Face) -> Int {
-  require is_free.size == faces.size
-
-  if faces.is_empty() { return 0 }
-  last = faces.size - 1
-  copies_left(faces[..last], is_free[..last], wanted)
-    + Int(is_free[last] and standard(faces[last]) == wanted)
-}
-
-proof fn all_or_none_left(faces: [Face], is_free: [Bool]) {
-  require is_free.size == faces.size
-  claim if is_free.all(flag => flag) {
-    every wanted: Face {
-      copies_left(faces, is_free, wanted) == faces.map(standard).count_of(wanted)
-    }
-  }
-
-  claim if not is_free.has(true) {
-    every wanted: Face { copies_left(faces, is_free, wanted) == 0 }
-  }
-}
-
-proof fn one_fewer_left(faces: [Face], is_free: [Bool], placed: Size) {
-  require is_free.size == faces.size, is_free.get(placed) == true
-  claim every wanted: Face {
-    copies_left(faces, is_free.with_item_at(placed, false), wanted)
-      == copies_left(faces, is_free, wanted) - Int(standard(faces[placed]) == wanted)
-  }
 }
 
 pub spec fn keeps_to_corners(grown: Strip, faces: [Face]) -> Bool {
