@@ -37,20 +37,37 @@ a sandbox.
 triangles from it, each as many times as the model has it, with the same facing, material, positions
 and texture coordinates. It also has to be no larger than the old writer's file for that model.
 
-**Proved.**
-- No file is saved unless those bytes passed that check.
-- The comparison, which `compare` uses too, never calls two models the same if a visible triangle was
-  lost, added, doubled, flipped or changed.
-- Numbering the corners keeps each triangle's corners and material, and never merges corners with
-  different texture coordinates.
-- Starting a strip with a visible triangle, or attaching one, draws just that triangle, with its
-  facing and material, and leaves the earlier ones alone. Attaching takes at most two corner numbers.
+**Proved of the new writer,** for every model (the claims of `write`, in src/writer.stet).
+- Its file keeps to FORMAT.md, so no chunk has too many corners and no strip names a missing one.
+- Each visible triangle comes back as many times as the model has it, and no other triangle appears.
+- Each keeps its facing, its material and every bit of its corners. So no seam is merged, and no NaN
+  or -0 is changed.
+- The file is no larger than the old writer's.
+- The writer always finishes, and doesn't panic unless the chunks, or one chunk's strips, are too
+  many for the format's 32-bit counts. It can still run out of memory.
+
+Those proofs stop at the C, which they can't read. In place of the old reader they use
+src/reading.stet, which is FORMAT.md written as a reader, and in place of the old writer they use
+`old_size`, in src/legacy.stet. That the C agrees with those two is only tested, which is why every
+save is still checked.
+
+**Proved of the commands.**
+- No file is saved unless those bytes passed the check above, and only at the path that was asked for.
+  `repack` checks them against what the old reader recovered from its input. `generate` checks them
+  against the triangles that it made for that shape and detail.
+- If either of those succeeds, it has saved a file. `repack`'s is smaller than its input, or the same
+  bytes.
+- The check only rejects a file for a reason that's true, going by what the C code returned.
+- The comparison calls two models the same exactly when they have the same visible triangles, in any
+  order and starting at any corner. `compare` only says that two files are the same, or differ, if
+  that's the comparison's answer for what the old reader recovered from them.
 
 **Only tested.**
-- That the writer's files pass the check, so that no model is refused. This covers finding neighbors,
-  choosing strips, filling chunks and encoding, on generated tangles and on models of several chunks.
-- That each command checks its file against the right model, and that the comparison accepts models
-  that are the same.
-- How much smaller the files are, and the generated shapes.
-- All of the C code. test/large.py reads both writers' files with a second reader of its own.
+- All of the C code. The reader is compared with src/reading.stet on generated and damaged files, and
+  the writer's sizes with `old_size`. test/large.py reads both writers' files with a reader of its own.
+- That `generate` and `repack` hand the writer's file to the check, so that a good model is saved.
+  `repack` is tried on generated files that neither writer would make, with corners that are stored
+  twice or never used, empty chunks and stitched strips.
+- How much smaller the files are, the generated shapes, and what `--seed` does.
+- The messages and exit codes, and the number that `count` prints.
 - That a crash or a failing disk leaves either the old file or the new one.
