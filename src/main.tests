@@ -172,3 +172,10 @@ test "two runs on one file act as if one ran after the other" with scenarios {
     check_concurrent("repack model model", each("repack model model", "count model"))
   })
 }
+
+test "a model that's saved during a repack in place isn't lost" with scenarios {
+  with_tool(() => {
+    write_file("model", separate_quad())
+    check_concurrent("repack model model", "generate sheet model --detail 3", busy: ["busy"])
+  })
+}
