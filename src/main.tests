@@ -1,4 +1,5 @@
 // These tests run the real main, and the real C code, on a simulated machine.
+import file_details
 import server/scenarios {
   CommandResult, check_all_or_nothing, check_concurrent, read_file_bytes, run_command, write_file,
 }
@@ -177,5 +178,30 @@ test "a model that's saved during a repack in place isn't lost" with scenarios {
   with_tool(() => {
     write_file("model", separate_quad())
     check_concurrent("repack model model", "generate sheet model --detail 3", busy: ["busy"])
+  })
+}
+
+// Every way to use the file `model`, including by its other names.
+const uses_of_model: List<Text> = [
+  "generate sheet model --detail 3",
+  "generate fan link --detail 3",
+  "repack model model",
+  "repack model ./model",
+  "repack model link",
+  "repack link model",
+  "repack other model",
+  "repack model copy",
+  "count model",
+]
+
+test "any two runs on one file act as if one ran after the other" with scenarios {
+  set_time_limit(120s)
+  (first, second) = (each(uses_of_model), each(uses_of_model))
+  with_tool(() => {
+    write_file("model", separate_quad())
+    write_file("other", file_by_hand(3, 1, [7, 3, 0, 1, 2]))
+    file_details.make_symlink("model", "link")
+    expect run_command("count link").exit_code == 0
+    check_concurrent(first, second, busy: ["busy"])
   })
 }
