@@ -18,5 +18,6 @@
 - Two corners are the same only if all five of their numbers have the same bits. So 0 and -0 differ, and a NaN is kept as it is.
 - `repack` saves its input unchanged if it can't make it smaller. The old writer's size that it prints is for the recovered triangles, and may differ from the input's.
 - A damaged file is refused whole, with the place of the first damage.
-- The output replaces any file of that name, and may be `repack`'s own input.
+- The output replaces any file of that name, and may be `repack`'s own input. If that changes during the repack, the repack starts again, so the newer model isn't lost.
+- A run that saves to a file just as a repack in place is saving it exits with 3, and says that the file is busy. Other programs aren't held off, so what one writes in that last instant can still be lost.
 - `--detail` is at least 3. Its upper limit of a million is far beyond what memory holds.

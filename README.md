@@ -71,3 +71,4 @@ save is still checked.
 - How much smaller the files are, the generated shapes, and what `--seed` does.
 - The messages and exit codes, and the number that `count` prints.
 - That a crash or a failing disk leaves either the old file or the new one.
+- That two runs on one file act as if one ran after the other, unless one says that the file is busy.

@@ -1,5 +1,6 @@
 // The command line, the files and the messages.
 import cli
+import file_changes { Snapshot }
 import io
 import random
 import system
@@ -11,15 +12,17 @@ import ./shapes
 import ./writer
 
 // Nothing is saved until it has been approved against the model that the command line asked for.
-claim before io.save(path, bytes, _) {
+claim before io.save(path, bytes, _) { may_save(path, bytes) }
+claim before Snapshot.replace_if_unchanged(_, path, bytes, _) { may_save(path, bytes) }
+claim never uses files except [files.read, io.save, Snapshot.replace_if_unchanged]
+
+spec fn may_save(path: Path, bytes: [u8]) -> Bool {
   any cli.read<Command>(_, _, _, _, _) returned command {
     any approval.approve(model, file) returned _ {
       file == bytes and asks_to_save(command, model, path)
     }
   }
 }
-
-claim never uses files except [io.read, io.save]
 
 spec fn asks_to_save(command: Command, model: [Triangle], path: Path) -> Bool {
   match command {
@@ -71,8 +74,11 @@ const bad_input = 2
 const not_saved = 3
 const rejected = 4
 
+fn read_failure(e: io.Error) -> Failure { Failure { exit_code: bad_input, message: "{e}" } }
+fn save_failure(e: io.Error) -> Failure { Failure { exit_code: not_saved, message: "{e}" } }
+
 fn load(file: cli.File) -> List<u8> {
-  io.read(file.path()) catch e { fail Failure { exit_code: bad_input, message: "{e}" } }
+  io.read(file.path()) catch e { fail read_failure(e) }
 }
 
 fn recover(file: cli.File, bytes: [u8]) -> List<Triangle> {
@@ -85,8 +91,8 @@ fn visible_count(model: [Triangle]) -> Text {
   model.count(triangle => triangle.is_visible()).with_noun("triangle", "triangles")
 }
 
-// Saves a model's file if it passes the last check, and prints how it compares with the old one.
-fn save(out: Path, model: [Triangle], bytes: [u8]) {
+// Makes the last check on a model's file, and says how it compares with the old writer's.
+fn check(model: [Triangle], bytes: [u8]) -> Text {
   old_size = approval.approve(model, bytes) catch rejection {
     fail Failure {
       exit_code: rejected,
@@ -94,12 +100,9 @@ fn save(out: Path, model: [Triangle], bytes: [u8]) {
     }
   }
 
-  io.save(out, bytes) catch e { fail Failure { exit_code: not_saved, message: "{e}" } }
   percent = 100.0 * F64(bytes.size) / F64(old_size)
-  Console.print(
-    "{visible_count(model)} in {bytes.size.with_commas()} bytes, "
-      + "{percent.to_fixed(1)}% of the old writer's {old_size.with_commas()}"
-  )
+  "{visible_count(model)} in {bytes.size.with_commas()} bytes, "
+    + "{percent.to_fixed(1)}% of the old writer's {old_size.with_commas()}"
 }
 
 fn generate(options: Generate) {
@@ -113,23 +116,50 @@ fn generate(options: Generate) {
     writer.write(model, max_corners)
   }
 
-  save(options.out.path(), model, bytes)
+  summary = check(model, bytes)
+  io.save(options.out.path(), bytes) catch e { fail save_failure(e) }
+  Console.print(summary)
+}
+
+fn is_in_place(input: cli.File, out: Path) -> Bool {
+  source = io.stat(input.path()) catch e { fail read_failure(e) }
+  target = io.stat(out) catch e { fail save_failure(e) }
+  source is some(first) and target is some(second) and first.is_same_file(second)
+}
+
+spec fn is_no_larger(input: cli.File, bytes: [u8]) -> Bool {
+  any io.read(path, _) returned contents {
+    path == input.path() and (bytes.size < contents.size or bytes == contents)
+  }
 }
 
 fn repack(input: cli.File, out: Path) {
   // Repacking never makes a file larger.
-  claim before io.save(_, bytes, _) {
-    any io.read(path, _) returned contents {
-      path == input.path() and (bytes.size < contents.size or bytes == contents)
+  claim before io.save(_, bytes, _) { is_no_larger(input, bytes) }
+  claim before Snapshot.replace_if_unchanged(_, _, bytes, _) { is_no_larger(input, bytes) }
+
+  loop {
+    replaces_input = is_in_place(input, out)
+    original = load(input)
+    model = recover(input, original)
+    packed = writer.write(model, max_corners)
+
+    // The original may have had longer strips, or luckier chunks.
+    bytes = if packed.size < original.size { packed } else { original }
+    summary = check(model, bytes)
+    if replaces_input {
+      // If someone has saved a newer model meanwhile, start again with that one.
+      Snapshot { bytes: original }.replace_if_unchanged(out, bytes) catch e {
+        if e.reason is :changed { continue }
+        fail save_failure(e)
+      }
+    } else {
+      io.save(out, bytes) catch e { fail save_failure(e) }
     }
+
+    Console.print(summary)
+    return
   }
-
-  original = load(input)
-  model = recover(input, original)
-  packed = writer.write(model, max_corners)
-
-  // The original may have had longer strips, or luckier chunks.
-  save(out, model, if packed.size < original.size { packed } else { original })
 }
 
 spec fn were_compared(first_file: cli.File, second_file: cli.File, are_same: Bool) -> Bool {
@@ -157,7 +187,9 @@ fn compare(first_file: cli.File, second_file: cli.File) {
 }
 
 fn run(command: Command) {
-  claim if succeeds and command is :generate(_) | :repack(_, _) { io.save returned _ }
+  claim if succeeds and command is :generate(_) | :repack(_, _) {
+    io.save returned _ or Snapshot.replace_if_unchanged returned _
+  }
 
   match command {
     :generate(options) => generate(options)
