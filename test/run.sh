@@ -30,3 +30,6 @@ head -c 1000 new > cut
 expect 2 'it ends too soon' repack cut out
 test ! -e out
 expect 3 'no such file or folder' repack old nowhere/new
+
+"$PROGRAM" repack old /dev/stdout > streamed
+expect 0 'both have the same 20,000 triangles' compare old streamed
