@@ -1,0 +1,49 @@
+#!/usr/bin/env python3
+"""Sends each command's model to the program's own streams, which a simulated machine doesn't have.
+
+However a stream is named, and whatever else is joined to it, it has to get the model and nothing else.
+"""
+import itertools
+import subprocess
+from pathlib import Path
+
+commands = [
+    "generate globe {} --detail 50",
+    "generate globe {} --detail 50 --old-writer",
+    "repack old {}",
+]
+
+# An output, and the redirections that lead it to the shell's standard output.
+outputs = [
+    ("/dev/stdout", ""),
+    ("/dev/fd/1", ""),
+    ("/dev/./stdout", ""),
+    ("/dev/stdout", "2>&1"),
+    ("/dev/stderr", "2>&1"),
+    ("/dev/stderr", "2>&1 > /dev/null"),
+    ("/dev/fd/3", "3>&1"),
+]
+
+
+def run(arguments, stdout=subprocess.PIPE):
+    return subprocess.run(f'"$PROGRAM" {arguments}', shell=True, stdout=stdout, check=True, timeout=60).stdout
+
+
+def through_pipe(arguments):
+    return run(arguments)
+
+
+def through_file(arguments):
+    with open("redirected", "wb") as file:
+        run(arguments, file)
+    return Path("redirected").read_bytes()
+
+
+run("generate terrain old --detail 50 --old-writer")
+wrong = []
+for command, (out, redirections), receive in itertools.product(commands, outputs, [through_pipe, through_file]):
+    assert b" triangles in " in run(command.format("plain"))
+    arguments = f"{command.format(out)} {redirections}"
+    if receive(arguments) != Path("plain").read_bytes():
+        wrong.append(f"{arguments} ({receive.__name__})")
+assert not wrong, f"{len(wrong)} runs sent something other than the model, such as: {wrong[0]}"
