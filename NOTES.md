@@ -20,4 +20,5 @@
 - A damaged file is refused whole, with the place of the first damage.
 - The output replaces any file of that name, and may be `repack`'s own input. If that changes during the repack, the repack starts again, so the newer model isn't lost.
 - A run that saves to a file just as a repack in place is saving it exits with 3, and says that the file is busy. Other programs aren't held off, so what one writes in that last instant can still be lost.
+- Standard output and other devices are written directly, so only there can a failed run leave part of a model. A named pipe is refused.
 - `--detail` is at least 3. Its upper limit of a million is far beyond what memory holds.

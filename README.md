@@ -17,7 +17,8 @@ beside the program, since it has the C module.
     20,000 triangles
 
 The shapes are `sheet`, `terrain`, `globe`, `ring`, `fan` and `scraps`. `--detail N` makes about
-2N² triangles, `--shuffle` lists them in a random order, and `--seed N` varies what's random.
+2N² triangles, `--shuffle` lists them in a random order, and `--seed N` varies what's random. To
+pipe a model into another program, save it to /dev/stdout. The summary line is then left out.
 
 It exits with 1 if compared files differ, 2 for a bad option or input, 3 if the output can't be
 saved, and 4 if a file fails the check below.
@@ -70,5 +71,6 @@ save is still checked.
   twice or never used, empty chunks and stitched strips.
 - How much smaller the files are, the generated shapes, and what `--seed` does.
 - The messages and exit codes, and the number that `count` prints.
+- That a model that's saved to standard output has nothing printed after it.
 - That a crash or a failing disk leaves either the old file or the new one.
 - That two runs on one file act as if one ran after the other, unless one says that the file is busy.

@@ -105,6 +105,13 @@ fn check(model: [Triangle], bytes: [u8]) -> Text {
     + "{percent.to_fixed(1)}% of the old writer's {old_size.with_commas()}"
 }
 
+// Prints nothing if the model went to standard output, where a line after it would damage it.
+fn print_summary(out: Path, summary: Str) {
+  // The model has been saved, so a doubt only costs the summary.
+  may_hold_model = io.is_same_file(out, "/dev/stdout") catch _ { true }
+  if not may_hold_model { Console.print(summary) }
+}
+
 fn generate(options: Generate) {
   var rng = random.new(options.seed)
   var model = shapes.generate(options.shape, options.detail, edit rng)
@@ -118,7 +125,7 @@ fn generate(options: Generate) {
 
   summary = check(model, bytes)
   io.save(options.out.path(), bytes) catch e { fail save_failure(e) }
-  Console.print(summary)
+  print_summary(options.out.path(), summary)
 }
 
 fn is_in_place(input: cli.File, out: Path) -> Bool {
@@ -157,7 +164,7 @@ fn repack(input: cli.File, out: Path) {
       io.save(out, bytes) catch e { fail save_failure(e) }
     }
 
-    Console.print(summary)
+    print_summary(out, summary)
     return
   }
 }
