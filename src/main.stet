@@ -176,11 +176,6 @@ spec fn were_compared(first_file: cli.File, second_file: cli.File, are_same: Boo
 }
 
 fn compare(first_file: cli.File, second_file: cli.File) {
-  claim if succeeds { were_compared(first_file, second_file, are_same: true) }
-  claim if fails Failure { exit_code: 1, .. } {
-    were_compared(first_file, second_file, are_same: false)
-  }
-
   first = recover(first_file, load(first_file))
   second = recover(second_file, load(second_file))
   if not comparison.is_same_model(first, second) {
@@ -196,6 +191,15 @@ fn compare(first_file: cli.File, second_file: cli.File) {
 fn run(command: Command) {
   claim if succeeds and command is :generate(_) | :repack(_, _) {
     io.save returned _ or Snapshot.replace_if_unchanged returned _
+  }
+
+  // A verdict is about the two files that the command line named.
+  claim if command is :compare(first, second) and succeeds {
+    were_compared(first, second, are_same: true)
+  }
+
+  claim if command is :compare(first, second) and fails Failure { exit_code: 1, .. } {
+    were_compared(first, second, are_same: false)
   }
 
   match command {
