@@ -89,6 +89,11 @@ fn put_strip(edit file: List<u8>, strip: Strip) {
   }
 }
 
-fn stored_count(count: Size) -> u32 {
-  u32.of(count) else panic("the format can't count that many chunks or strips")
+fn stored_count(count: Size) -> u32 { u32.of(count) else too_many_to_store(count) }
+
+// This is the only panic that the writer may reach.
+fn too_many_to_store(count: Size) -> never {
+  proved require count >= 1 << 32
+
+  panic("the format can't count {count} chunks or strips")
 }

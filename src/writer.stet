@@ -38,7 +38,7 @@ pub fn write(triangles: [Triangle], limit: CornerLimit) -> List<u8> {
 
   // Every model gets a file, unless its chunks or a chunk's strips overflow the format's 32 bits.
   claim terminates
-  claim never panics except [format.stored_count]
+  claim never panics except [format.too_many_to_store]
 
   var chunks = List<Chunk>()
   groups = chunking.split(mesh.weld(triangles), limit)
