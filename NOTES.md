@@ -5,6 +5,7 @@
 - **Which triangles aren't visible?** Only one that has the same corner twice. The old reader skips it too, unless its chunk stores that corner under two numbers. Even then it isn't counted or compared, and `repack` may drop it. Any other is kept, even if it has no area.
 - **Is a triangle that a model lists twice one triangle or two?** Two. Each comes back once, as it does from the old writer's file.
 - **Does the order of triangles matter?** It's taken not to. Strips reorder them, and may start a triangle at any of its corners.
+- **How large can a model be?** No limit is set, and the whole model is held in memory. One that doesn't fit ends the run, and leaves the output as it was. The alternatives are to refuse models above some size, or to work a chunk at a time.
 
 ## Rules that must always hold
 1. Every visible triangle of my model comes back from the old reader exactly once, and no other triangle appears.

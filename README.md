@@ -21,11 +21,12 @@ The shapes are `sheet`, `terrain`, `globe`, `ring`, `fan` and `scraps`. `--detai
 pipe a model into another program, save it to /dev/stdout. The summary line is then left out.
 
 It exits with 1 if compared files differ, 2 for a bad option or input, 3 if the output can't be
-saved, and 4 if a file fails the check below.
+saved, and 4 if a file fails the check below. If memory runs out, it exits with 101 or 102, unless the
+system kills it first.
 
-Most shapes come to 60% to 65% of the old size, or about 20% if their triangles were shuffled. Most
-of what's left is the corners themselves. Each million triangles takes about 2 seconds and 300 MB,
-with the check.
+Most shapes come to 60% to 65% of the old size, and most of what's left is the corners themselves. A
+shuffled model gains more if it needs several chunks, and comes to about 20% at a million triangles.
+Each million triangles takes about 2 seconds and 300 MB, with the check.
 
 ## How it works
 The writer numbers the corners (mesh), gathers triangles into patches of at most 65,536 corners
@@ -56,8 +57,8 @@ save is still checked.
 - No file is saved unless those bytes passed the check above, and only at the path that was asked for.
   `repack` checks them against what the old reader recovered from its input. `generate` checks them
   against the triangles that it made for that shape and detail.
-- If either of those succeeds, it has saved a file. `repack`'s is smaller than its input, or the same
-  bytes.
+- If `generate` or `repack` succeeds, it has saved a file. `repack`'s is smaller than its input, or the
+  same bytes.
 - The check only rejects a file for a reason that's true, going by what the C code returned.
 - The comparison calls two models the same exactly when they have the same visible triangles, in any
   order and starting at any corner. `compare` only says that two files are the same, or differ, if
