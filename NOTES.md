@@ -1,11 +1,7 @@
 # Notes
 
 ## Open questions about the spec
-- **What is the farm's format?** The spec doesn't give its bytes, so FORMAT.md makes them up, with 16-bit corner numbers. If a real format exists, the C module and the encoder have to follow it.
-- **Which triangles aren't visible?** Only one that has the same corner twice. The old reader skips it too, unless its chunk stores that corner under two numbers. Even then it isn't counted or compared, and `repack` may drop it. Any other is kept, even if it has no area.
-- **Is a triangle that a model lists twice one triangle or two?** Two. Each comes back once, as it does from the old writer's file.
-- **Does the order of triangles matter?** It's taken not to. Strips reorder them, and may start a triangle at any of its corners.
-- **How large can a model be?** No limit is set, and the whole model is held in memory. One that doesn't fit ends the run, and leaves the output as it was. The alternatives are to refuse models above some size, or to work a chunk at a time.
+None.
 
 ## Rules that must always hold
 1. Every visible triangle of my model comes back from the old reader exactly once, and no other triangle appears.
@@ -14,8 +10,17 @@
 4. The new file is never larger than the old writer's.
 5. The old reader can read every file that's written, however many corners the model has.
 6. A file that breaks one of these rules is never saved, and a failed run never leaves half a file.
+7. Exporting a model and importing it again, with the same list, gives back exactly its visible triangles: facing, materials and every bit of every corner, even -0. An export that wouldn't is never saved.
+8. Every visible triangle cut from my faces comes back from the old reader exactly once, with its facing, material and seams, in a file no larger than the old writer's.
+9. A material's number is never guessed, and no surface of an OBJ silently vanishes.
+10. Importing or exporting never replaces its own input or list, by any name.
 
 ## Other rules
+- The farm's format is the one in FORMAT.md.
+- Only a triangle that has the same corner twice is invisible. It isn't counted, compared or exported, and `repack` may drop it. Any other is kept, even if it has no area.
+- A triangle that a model lists twice is two triangles, and each comes back once.
+- The order of triangles doesn't matter. Strips reorder them, and may start a triangle at any of its corners.
+- A model's size has no limit, and the whole model is held in memory. One that doesn't fit ends the run, and leaves the output as it was.
 - Two corners are the same only if all five of their numbers have the same bits. So 0 and -0 differ, and a NaN is kept as it is.
 - `repack` saves its input unchanged if it can't make it smaller. The old writer's size that it prints is for the recovered triangles, and may differ from the input's.
 - A damaged file is refused whole, with the place of the first damage.
@@ -23,3 +28,13 @@
 - A run that saves to a file just as a repack in place is saving it exits with 3, and says that the file is busy. Other programs aren't held off, so what one writes in that last instant can still be lost.
 - Standard output and other devices are written directly, so only there can a failed run leave part of a model. A named pipe is refused.
 - `--detail` is at least 3. Its upper limit of a million is far beyond what memory holds.
+
+## Other rules for OBJ files and lists
+- A face's average normal is the sum of its fan's normals, each weighted by its area. Whether a triangle is turned over is decided exactly, from the 32-bit corners. One with no area in that view isn't turned over.
+- A corner that's at the same place in that view as the one before it doesn't count as the face touching itself.
+- The further numbers on `v` and `vt` have to be numbers that would be accepted, and a normal's index has to be a whole number. So a comment after a `v`, `vt` or `f` is refused, and one after a material's name is part of the name.
+- Any line may be indented, and a byte order mark at the start of a file is skipped.
+- Names are compared byte for byte, and needn't be UTF-8. A `usemtl` needs a name, and one that the list lacks is refused even if no face uses it.
+- The refusal of an OBJ names all of its unlisted materials, even if its first bad line is about something else.
+- The list is read before the input, and a bad one is refused even if no name in it is needed.
+- An export has only the positions and texture pairs of visible triangles, and no normals or `mtllib`. Material 0 gets a `usemtl` like any other, and an empty model gives an empty file.
