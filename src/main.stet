@@ -6,7 +6,9 @@ import random
 import system
 import ./approval
 import ./comparison
+import ./importing
 import ./legacy { Legacy }
+import ./materials { MaterialList }
 import ./model { Triangle, max_corners }
 import ./shapes
 import ./writer
@@ -28,6 +30,7 @@ spec fn asks_to_save(command: Command, model: [Triangle], path: Path) -> Bool {
   match command {
     :generate(options) => path == options.out.path() and was_generated(options, model)
     :repack(input, out) => path == out.path() and was_recovered(input, model)
+    :import(options) => path == options.out.path() and was_imported(options, model)
     :count(_) | :compare(_, _) => false
   }
 }
@@ -47,6 +50,26 @@ spec fn was_recovered(file: cli.File, model: [Triangle]) -> Bool {
   }
 }
 
+// Whether these are the triangles that were read from the input, with the list that was named.
+spec fn was_imported(options: Conversion, model: [Triangle]) -> Bool {
+  any importing.read(bytes, list) returned imported {
+    imported == model and was_loaded(options.input, bytes) and was_listed(options.materials, list)
+  }
+}
+
+spec fn was_loaded(file: cli.File, bytes: [u8]) -> Bool {
+  any io.read(path, _) returned contents { path == file.path() and contents == bytes }
+}
+
+spec fn was_listed(file: cli.File?, list: MaterialList) -> Bool {
+  match file {
+    none => list.is_empty()
+    some(named) => any materials.read(bytes) returned found {
+      identical(found, list) and was_loaded(named, bytes)
+    }
+  }
+}
+
 // Writes film models as triangle strips.
 type Command =
   | generate(Generate)  // generate a model, and write it
@@ -54,6 +77,7 @@ type Command =
   | count(file: cli.File)  // count the triangles that the old reader recovers from a file
   // check that it recovers the same ones from both files
   | compare(first: cli.File, second: cli.File)
+  | import(Conversion)  // write a Wavefront OBJ file as strips
 
 data Generate {
   shape: shapes.Shape,  // sheet, terrain, globe, ring, fan or scraps
@@ -64,7 +88,14 @@ data Generate {
   old_writer: Bool,             // write every triangle separately, with the old writer
 }
 
+data Conversion {
+  input: cli.File,
+  out: cli.File,
+  materials: cli.File?,  // a file with a line such as `12 worn brass` for each named material
+}
+
 Command is cli.Cli
+Conversion is cli.Cli { input as "IN", out as "OUT", materials as "--materials LIST" }
 Generate is cli.Cli { shape as "SHAPE", out as "OUT", detail as "--detail N" }
 
 type Failure { exit_code: u8, message: Text }
@@ -81,10 +112,12 @@ fn load(file: cli.File) -> List<u8> {
   io.read(file.path()) catch e { fail read_failure(e) }
 }
 
+fn refusal(file: cli.File, reason: Str) -> Failure {
+  Failure { exit_code: bad_input, message: "{file}: {reason}" }
+}
+
 fn recover(file: cli.File, bytes: [u8]) -> List<Triangle> {
-  Legacy.read(bytes) catch e {
-    fail Failure { exit_code: bad_input, message: "{file}: {e}" }
-  }
+  Legacy.read(bytes) catch e { fail refusal(file, "{e}") }
 }
 
 fn visible_count(model: [Triangle]) -> Text {
@@ -169,6 +202,45 @@ fn repack(input: cli.File, out: Path) {
   }
 }
 
+fn load_list(file: cli.File?) -> MaterialList {
+  some(named) = file else return MaterialList()
+  bytes = load(named)
+  materials.read(bytes) catch e { fail refusal(named, "{e}") }
+}
+
+// Comparing the files finds hard links. Comparing their full names finds a file that another run
+// replaces between the two looks. A pipe has no such name, and looking for one is denied.
+fn would_replace(out: Path, original: Path) -> Bool {
+  if io.is_same_file(out, original) { return true }
+  io.is_within(out, original) catch io.Error { reason: :denied, .. } { false }
+}
+
+fn protect(original: cli.File, out: Path) {
+  is_at_risk = would_replace(out, original.path()) catch e { fail save_failure(e) }
+  if is_at_risk {
+    fail refusal(original, "it's also the output, so converting would destroy it")
+  }
+}
+
+fn save_conversion(options: Conversion, bytes: [u8], summary: Str) {
+  out = options.out.path()
+  protect(options.input, out)
+  if options.materials is some(list) { protect(list, out) }
+  io.save(out, bytes) catch e { fail save_failure(e) }
+  print_summary(out, summary)
+}
+
+fn load_obj(file: cli.File, list: MaterialList) -> List<Triangle> {
+  bytes = load(file)
+  importing.read(bytes, list) catch e { fail refusal(file, "{e}") }
+}
+
+fn import_obj(options: Conversion) {
+  model = load_obj(options.input, load_list(options.materials))
+  bytes = writer.write(model, max_corners)
+  save_conversion(options, bytes, check(model, bytes))
+}
+
 spec fn were_compared(first_file: cli.File, second_file: cli.File, are_same: Bool) -> Bool {
   any comparison.is_same_model(first, second) returned verdict {
     verdict == are_same and was_recovered(first_file, first) and was_recovered(second_file, second)
@@ -189,7 +261,7 @@ fn compare(first_file: cli.File, second_file: cli.File) {
 }
 
 fn run(command: Command) {
-  claim if succeeds and command is :generate(_) | :repack(_, _) {
+  claim if succeeds and command is :generate(_) | :repack(_, _) | :import(_) {
     io.save returned _ or Snapshot.replace_if_unchanged returned _
   }
 
@@ -207,6 +279,7 @@ fn run(command: Command) {
     :repack(input, out) => repack(input, out.path())
     :count(file) => Console.print(visible_count(recover(file, load(file))))
     :compare(first, second) => compare(first, second)
+    :import(options) => import_obj(options)
   }
 }
 

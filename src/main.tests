@@ -205,3 +205,123 @@ test "any two runs on one file act as if one ran after the other" with scenarios
     check_concurrent(first, second, busy: ["busy"])
   })
 }
+
+const show_list = "# the show's shaders\n3 skin\n12 worn brass\n"
+const square_obj = "v 0 0 0\nv 1 0 0\nv 1 1 0\nv 0 1 0\nusemtl skin\nf 1 2 3 4\n"
+
+fn write_originals() {
+  write_file("show.txt", show_list)
+  write_file("square.obj", square_obj)
+}
+
+fn saved_model(path: Str) -> List<Triangle> {
+  Legacy.read(read_file_bytes(path) else panic("nothing was saved"))
+}
+
+fn refused(message: Str) -> CommandResult {
+  CommandResult { exit_code: 2, stderr: "strips: {message}\n" }
+}
+
+test "import writes an OBJ's faces as strips" with scenarios {
+  with_tool(() => {
+    write_originals()
+    expect run_command("import square.obj a --materials show.txt")
+      == CommandResult { stdout: "2 triangles in 108 bytes, 93.1% of the old writer's 116\n" }
+    expect tally(saved_model("a")) == tally(importing.read(square_obj, materials.read(show_list)))
+  })
+}
+
+test "an OBJ with no visible triangles gives an empty model" with scenarios {
+  (obj, summary) = each<(Text, Text)>(
+    ("", "100.0% of the old writer's 8"),
+    ("v 0 0 0\nv 1 0 0\nv 0 0 0\nf 1 2 3", "12.1% of the old writer's 66"),
+  )
+  with_tool(() => {
+    write_file("a.obj", obj)
+    expect run_command("import a.obj a")
+      == CommandResult { stdout: "0 triangles in 8 bytes, {summary}\n" }
+    expect read_file_bytes("a") == file_of_chunks([])
+  })
+}
+
+test "a refused import names the file and the line, and leaves the output" with scenarios {
+  (arguments, message) = each<(Text, Text)>(
+    ("early.obj a", "early.obj: line 4: a corner doesn't name an earlier `v`"),
+    (
+      "coat.obj a --materials show.txt",
+      `coat.obj: line 4: that material has no number. A --materials list has to name "velvet", "chrome"`,
+    ),
+    ("square.obj a --materials twice.txt", "twice.txt: line 4: an earlier line has that name"),
+    ("square.obj a --materials x", `"x": no such file or folder`),
+    ("x a", `"x": no such file or folder`),
+  )
+  with_tool(() => {
+    write_originals()
+    write_file("twice.txt", "{show_list}4 skin")
+    write_file(
+      "early.obj",
+      "v 0 0 0\nv 1 0 0\n# the third corner comes too late\nf 1 2 3\nv 0 1 0\n",
+    )
+    write_file(
+      "coat.obj",
+      "v 0 0 0\nv 1 0 0\nv 0 1 0\nusemtl velvet\nf 1 2 3\nusemtl skin\nf 2 1 3\nusemtl chrome\nf 1 2 3\n",
+    )
+    write_file("a", "precious")
+    expect run_command("import {arguments}") == refused(message)
+    expect read_file_bytes("a") == "precious".bytes
+  })
+}
+
+test "a refusal names every unlisted material, however many there are" with scenarios {
+  names = List.filled_by(3000, n => "a material with a long name, number {n}")
+  with_tool(() => {
+    write_file("a.obj", names.map(name => "usemtl {name}\n").join(""))
+    expect run_command("import a.obj a").stderr
+      .ends_with(names.map(name => "\"{name}\"").join(", ") + "\n")
+  })
+}
+
+test "import reports a file that fails the last check, or can't be saved" with scenarios {
+  with_tool(() => {
+    write_originals()
+    expect run_command(
+      "import square.obj {each("nowhere", "show.txt")}/a --materials show.txt"
+    ).exit_code == 3
+    Legacy.read.answer_next([])
+    expect run_command("import square.obj a --materials show.txt").exit_code == 4
+    expect read_file_bytes("a") is none
+  })
+}
+
+test "an output that's the input or the list is refused, by any name" with scenarios {
+  original = each("square.obj", "show.txt")
+  out = each<Text>(original, "./{original}", "{original}.link", "{original}.hard")
+  with_tool(() => {
+    write_originals()
+    file_details.make_symlink("square.obj", "square.obj.link")
+    file_details.make_symlink("show.txt", "show.txt.link")
+    file_details.make_hard_link("./{original}", "./{original}.hard")
+    before = [read_file_bytes(original), read_file_bytes(out)]
+    expect run_command("import square.obj {out} --materials show.txt")
+      == refused("{original}: it's also the output, so converting would destroy it")
+    expect [read_file_bytes(original), read_file_bytes(out)] == before
+  })
+}
+
+test "whatever fails, a conversion leaves the old output or the new one" with scenarios {
+  with_tool(() => {
+    write_originals()
+    write_file("out", "precious")
+    check_all_or_nothing("import square.obj out --materials show.txt")
+  })
+}
+
+test "a conversion doesn't destroy an original that's saved again meanwhile" with scenarios {
+  with_tool(() => {
+    write_originals()
+    check_concurrent(
+      "import square.obj square.obj --materials show.txt",
+      "generate sheet square.obj --detail 3",
+    )
+  })
+}

@@ -23,6 +23,8 @@ pub BadLine is Shown {
 
 pub fn MaterialList.new() -> MaterialList { MaterialList {} }
 
+pub spec fn MaterialList.is_empty(self) -> Bool { @numbers.is_empty() and @names.is_empty() }
+
 pub fn read(file: [u8]) -> MaterialList {
   var list = MaterialList()
   for line in lines.read(file) {

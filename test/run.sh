@@ -33,3 +33,10 @@ expect 3 'no such file or folder' repack old nowhere/new
 
 "$PROGRAM" repack old /dev/stdout > streamed
 expect 0 'both have the same 20,000 triangles' compare old streamed
+
+printf 'v 0 0 0\nv 1 0 0\nv 0 1 0\nf 1 2 3\n' > one.obj
+cp one.obj kept.obj
+cat one.obj | expect 0 '1 triangle in' import /dev/fd/3 one 3<&0
+expect 2 'converting would destroy it' import /dev/stdin one.obj < one.obj
+if "$PROGRAM" import one.obj /dev/stdout >> one.obj 2> printed; then exit 1; fi
+cmp one.obj kept.obj
