@@ -1,6 +1,6 @@
 // Small pieces of models, for the tests of every module.
 
-import ./model { Corner, Material, Triangle }
+import ./model { Corner, Material, Position, Triangle }
 
 // Each number gives a different corner, whose five fields differ too.
 pub fn corner(number: Int) -> Corner {
@@ -10,6 +10,10 @@ pub fn corner(number: Int) -> Corner {
 
 pub fn triangle(a: Int, b: Int, c: Int, material: Material = 0) -> Triangle {
   Triangle { a: corner(a), b: corner(b), c: corner(c), material }
+}
+
+pub fn position(x: F64, y: F64, z: F64) -> Position {
+  Position { x: F32(x).bits(), y: F32(y).bits(), z: F32(z).bits() }
 }
 
 // Spells out a file of one chunk, by FORMAT.md. `words` has each strip's material, length and
