@@ -17,6 +17,8 @@ pub type Turn = left | straight | right
 
 // The positions have to be finite. Returns none if the face has no area, and so no normal.
 pub fn of(positions: [Position]) -> View? {
+  claim if result is some(seen) { seen.corner_count() == positions.size }
+
   corners = positions.map(p => [in_steps(p.x), in_steps(p.y), in_steps(p.z)])
   normal = [area(corners, 1, 2), area(corners, 2, 0), area(corners, 0, 1)]
 
@@ -49,6 +51,8 @@ fn area(corners: [[Integer; 3]], across: Size, up: Size) -> Integer {
 
   sum
 }
+
+pub fn View.corner_count(self) -> Size { @points.size }
 
 // A triangle that turns left faces the front, and one that turns right is turned over.
 pub fn View.turn(self, first: Size, second: Size, third: Size) -> Turn {

@@ -1,0 +1,143 @@
+// These tests judge a cut by plain geometry on small whole numbers, and share nothing with the
+// view.
+import random
+import ./samples { position }
+
+type Spot = (Int, Int)
+
+fn twice_area(a: Spot, b: Spot, c: Spot) -> Int {
+  (b.0 - a.0) * (c.1 - a.1) - (b.1 - a.1) * (c.0 - a.0)
+}
+
+fn is_on(p: Spot, a: Spot, b: Spot) -> Bool {
+  twice_area(a, b, p) == 0 and (a.0 - p.0) * (b.0 - p.0) + (a.1 - p.1) * (b.1 - p.1) <= 0
+}
+
+fn do_cross(a: Spot, b: Spot, c: Spot, d: Spot) -> Bool {
+  twice_area(a, b, c) * twice_area(a, b, d) < 0 and twice_area(c, d, a) * twice_area(c, d, b) < 0
+}
+
+// Whether the outline neither crosses nor touches itself.
+fn is_simple(spots: [Spot]) -> Bool {
+  n = spots.size
+  for i in 0..n {
+    (a, b) = (spots[i], spots[(i + 1) % n])
+    for j in 0..n {
+      if j != i and j != (i + 1) % n and is_on(spots[j], a, b) { return false }
+      if do_cross(a, b, spots[j], spots[(j + 1) % n]) { return false }
+    }
+  }
+
+  true
+}
+
+fn fan_of(count: Size) -> List<Piece> { List.filled_by(count - 2, i => [0, i + 1, i + 2]) }
+
+// Each triangle's area, which is negative if it's turned over.
+fn areas(spots: [Spot], pieces: [Piece]) -> List<Int> {
+  facing = fan_of(spots.size).sum(p => twice_area(spots[p[0]], spots[p[1]], spots[p[2]])).sign()
+  pieces.map(p => facing * twice_area(spots[p[0]], spots[p[1]], spots[p[2]]))
+}
+
+// Whether the triangles' edges cancel each other, apart from the face's own. If none is turned over
+// either, they cover the face exactly.
+fn has_outline(count: Size, pieces: [Piece]) -> Bool {
+  var balance = Map<(Int, Int), Int>()
+  for piece in pieces {
+    for side in 0..3 { balance.increment((piece[side], piece[(side + 1) % 3])) }
+  }
+
+  for corner in 0..count { balance.increment(((corner + 1) % count, corner)) }
+  balance.all(((from, to), times) => balance.get((to, from)) == times)
+}
+
+// Ways to stand an outline up in space.
+type Pose = flat | upright | sideways | slanted | far_away
+
+fn posed(spots: [Spot], pose: Pose) -> List<Position> {
+  spots.map(spot => {
+    (s, t) = (F64(spot.0), F64(spot.1))
+    match pose {
+      :flat => position(s, t, 0.0)
+      :upright => position(s, 7.0, t)
+      :sideways => position(-7.0, s, t)
+      :slanted => position(s + 2.0 * t, 3.0 * s - t, t - s)
+      :far_away => position(8e6 + s - t, 8e6 + t, s - 8e6)
+    }
+  })
+}
+
+fn check_cut(spots: [Spot], pose: Pose) {
+  (pieces, fan) = (cut(posed(spots, pose)), fan_of(spots.size))
+  expect pieces.size == spots.size - 2 and has_outline(spots.size, pieces)
+  if areas(spots, fan).all(area => area >= 0) {
+    expect pieces == fan
+  } else if is_simple(spots) {
+    expect areas(spots, pieces).all(area => area > 0)
+  } else {
+    expect pieces == fan or areas(spots, pieces).all(area => area >= 0)
+  }
+}
+
+fn started_at(spots: [Spot], first: Size) -> List<Spot> { spots[first..] + spots[..first] }
+
+const arrowhead: List<Spot> = [(0, 0), (2, 1), (4, 0), (2, 3)]
+const ell: List<Spot> = [(0, 0), (2, 0), (2, 1), (1, 1), (1, 2), (0, 2)]
+
+test "an arrowhead and an L are cut well, from any corner and either side" {
+  (spots, pose) = (each(arrowhead, ell), each(Pose.all))
+  for first in 0..spots.size {
+    check_cut(started_at(spots, first), pose)
+    check_cut(started_at(spots, first).reversed(), pose)
+  }
+}
+
+test "a repeated corner doesn't keep a face from being cut well" {
+  (repeated, times) = (each(ell), each(2, 3))
+  spots = ell.flat_map(spot => List.filled(if spot == repeated { times } else { 1 }, spot))
+  for first in 0..spots.size {
+    outline = started_at(spots, first)
+    pieces = cut(posed(outline, :slanted))
+    expect has_outline(outline.size, pieces) and areas(outline, pieces).all(area => area >= 0)
+  }
+}
+
+test "a bent face is judged along its average normal, and not along an axis" {
+  // From above, which is the nearest axis, this is an arrowhead whose fan would be turned over.
+  bent = [
+    position(0.0, 0.0, 0.0),
+    position(2.0, 1.0, 3.0),
+    position(4.0, 0.0, 0.0),
+    position(2.0, 3.0, 2.0),
+  ]
+  expect cut(bent) == fan_of(4)
+}
+
+test "every face of up to five corners on a small grid is cut well" {
+  set_time_limit(120s)
+  count = each(3..=5)
+  for code in 0..9.pow(count) {
+    check_cut(List.filled_by(count, i => (code / 9.pow(i) % 3, code / 9.pow(i) / 3 % 3)), :flat)
+  }
+}
+
+test "any outline is cut well, even a tangled one" (seed: Int, pose: Pose) {
+  var rng = random.new(seed)
+  for _ in 0..20 {
+    check_cut(List.filled_by(4 + rng.below(9), _ => (rng.below(5), rng.below(5))), pose)
+  }
+}
+
+// Random corners seldom make a simple outline, so this adds them only where it stays simple. The
+// grid is small, so that many of them line up.
+test "any simple outline is cut well, as it grows" (seed: Int, pose: Pose) {
+  var rng = random.new(seed), spots: List<Spot> = [(3, 3), (5, 3), (4, 5)]
+  for _ in 0..300 {
+    at = rng.below(spots.size)
+    spot = (spots[at].0 + rng.below(7) - 3, spots[at].1 + rng.below(7) - 3)
+    grown = started_at(spots, at) + [spot]
+    if not is_simple(grown) { continue }
+    spots = grown
+    check_cut(spots, pose)
+  }
+}

@@ -1,0 +1,133 @@
+// Cuts a face of any shape into triangles, by sweeping a line across it from left to right.
+//
+// What's still uncut is kept as rings of nodes, which run counterclockwise. At each corner, the
+// sweep cuts off every triangle that the corner makes with its neighbors behind the line.
+
+import ./view { View }
+
+// The places of a triangle's corners among its face's.
+pub type Piece = [Size; 3]
+
+// Each corner has the node of its own number. One where a ring was split has a further node.
+type Node { corner: Size, previous: Size, next: Size, is_cut_off: Bool = false }
+
+// An edge that the line crosses, with the inside of the face above it. `latest` is the node that was
+// swept last between this edge and the next one up.
+type Floor { from: Size, to: Size, latest: Size }
+
+type Sweep {
+  nodes: List<Node>,
+  is_swept: List<Bool>,  // For each corner.
+  floors: List<Floor> = [],  // From the bottom up.
+  pieces: List<Piece> = [],
+}
+
+// The sweep has found that the face crosses or touches itself.
+type Tangled {}
+
+// Returns triangles that cover the face exactly, with none turned over. It may return none if the
+// face crosses or touches itself.
+pub fn cut(seen: View) -> List<Piece>? {
+  count = seen.corner_count()
+  var sweep = Sweep {
+    nodes: List.filled_by(count, corner => {
+      Node { corner, previous: (corner + count - 1) % count, next: (corner + 1) % count }
+    }),
+    is_swept: List.filled(count, false),
+  }
+
+  // An edge with no length has no direction, so it goes first, in a triangle with no area.
+  var order = List<Size>()
+  for corner in 0..count {
+    if seen.is_same_place(corner, sweep.nodes[corner].previous) {
+      sweep.cut_off(corner)
+    } else {
+      order.push(corner)
+    }
+  }
+
+  order.sort_with((first, second) => seen.is_before(first, second))
+  for corner in order { sweep.visit(corner, seen) catch _ { return none } }
+  if sweep.pieces.size == count - 2 and sweep.is_all_cut() { take sweep.pieces } else { none }
+}
+
+fn Sweep.visit(edit self, corner: Size, seen: View) {
+  (before, after) = (@corner_before(corner), @corner_after(corner))
+  (ends_floor, starts_floor) = (@is_swept[before], not @is_swept[after])
+
+  // The floor that ends here, or that starts here, has this place among the others.
+  place = @floors.partition_point(floor => seen.turn(floor.from, floor.to, corner) is :left)
+  if ends_floor {
+    if @floors.get(place)?.to != corner { fail Tangled {} }
+    @floors.remove(place)
+  }
+
+  // Whether the inside of the face is just below this corner.
+  is_over_inside = if ends_floor == starts_floor {
+    not ends_floor
+  } else {
+    seen.turn(before, corner, after) is :right
+  }
+
+  if is_over_inside {
+    if place == 0 { fail Tangled {} }
+    latest = @floors[place - 1].latest
+    lower = if starts_floor { @split(corner, latest) } else { corner }
+    @floors[place - 1].latest = lower
+    @cut_behind(lower, seen)
+  }
+
+  if starts_floor { @floors.insert(place, Floor { from: corner, to: after, latest: corner }) }
+  @cut_behind(corner, seen)
+  @is_swept[corner] = true
+}
+
+fn Sweep.corner_before(self, node: Size) -> Size { @nodes[@nodes[node].previous].corner }
+fn Sweep.corner_after(self, node: Size) -> Size { @nodes[@nodes[node].next].corner }
+
+// Splits a ring along the line from the tip of a notch back to `latest`. The tip's node stays in the
+// upper ring, and this returns its node in the lower one.
+fn Sweep.split(edit self, tip: Size, latest: Size) -> Size {
+  if @nodes[latest].is_cut_off { fail Tangled {} }
+  (before_tip, after_latest) = (@nodes[tip].previous, @nodes[latest].next)
+  (lower_tip, lower_latest) = (@nodes.size, @nodes.size + 1)
+  @nodes.push(@nodes[tip])
+  @nodes.push(@nodes[latest])
+  @link(latest, tip)
+  @link(before_tip, lower_tip)
+  @link(lower_tip, lower_latest)
+  @link(lower_latest, after_latest)
+  lower_tip
+}
+
+fn Sweep.cut_behind(edit self, node: Size, seen: View) {
+  while @is_ear(@nodes[node].previous, @corner_before(@nodes[node].previous), seen) {
+    @cut_off(@nodes[node].previous)
+  }
+
+  while @is_ear(@nodes[node].next, @corner_after(@nodes[node].next), seen) {
+    @cut_off(@nodes[node].next)
+  }
+}
+
+// Whether a neighbor of the current corner can be cut off, given the corner on its far side.
+fn Sweep.is_ear(self, node: Size, far_corner: Size, seen: View) -> Bool {
+  corner = @nodes[node].corner
+  @is_swept[corner]
+    and @is_swept[far_corner]
+    and seen.turn(@corner_before(node), corner, @corner_after(node)) is :left
+}
+
+fn Sweep.cut_off(edit self, node: Size) {
+  @pieces.push([@corner_before(node), @nodes[node].corner, @corner_after(node)])
+  @nodes[node].is_cut_off = true
+  @link(@nodes[node].previous, @nodes[node].next)
+}
+
+fn Sweep.link(edit self, from: Size, to: Size) {
+  @nodes[from].next = to
+  @nodes[to].previous = from
+}
+
+// A ring of two nodes has nothing inside it.
+fn Sweep.is_all_cut(self) -> Bool { @nodes.all(node => node.is_cut_off or node.previous == node.next) }
