@@ -1,5 +1,6 @@
 // Turns a Wavefront OBJ file into triangles.
 
+import ./cutting
 import ./lines { Line, is_digits }
 import ./materials { MaterialList, Name }
 import ./model { Corner, Material, Position, TexturePair, Triangle }
@@ -76,8 +77,8 @@ fn read_numbers(line: Line) -> List<u32> {
 fn Reader.read_face(edit self, line: Line) {
   corners = line.other_words().map(word => @read_corner(word))
   if corners.size < 3 { fail Problem.short_face }
-  for at in 2..corners.size {
-    (a, b, c) = (corners[0], corners[at - 1], corners[at])
+  for piece in cutting.cut(corners.map(corner => corner.position())) {
+    (a, b, c) = (corners[piece[0]], corners[piece[1]], corners[piece[2]])
     @triangles.push(Triangle { a, b, c, material: @material })
   }
 }

@@ -36,6 +36,11 @@ test "a face is fanned from its first corner" {
     == ["1/0/0 2/0/0 3/0/0", "1/0/0 3/0/0 4/0/0", "1/0/0 4/0/0 0/0/0"]
 }
 
+test "an arrowhead is cut from its notch, and its corners keep their texture coordinates" {
+  expect describe("v 0 0 5\nv 2 1 5\nv 4 0 5\nv 2 3 5\nvt 7\nvt 8\nf 1 2/1 3 4/2")
+    == ["2/8/0 0/0/0 2/7/0", "2/8/0 2/7/0 4/0/0"]
+}
+
 fn number_bits(text: Str) -> u32 { read("v 0 {text} 0\nf 1 1 1", show())[0].a.y }
 
 test number_bits {

@@ -325,3 +325,33 @@ test "a conversion doesn't destroy an original that's saved again meanwhile" wit
     )
   })
 }
+
+const art_obj =
+  "# two panels that meet at a seam, and an arrowhead\r\nmtllib art.mtl\r\no panels\r\n"
+    + "v 0 0 0\r\nv 1 0 0\r\nv 1 1 0\r\nv -0 1 0\r\nv 2 0 1e-1\r\nv\t2 1 1e-1 1.0\r\nvt 0 0\r\n"
+    + "vt 0.5\r\nvt 0.5 1 0\r\nvt 0 1\r\nvt 0.75 0\r\nvt 1 0\r\nvt 1 1\r\nvt 0.75 1\r\n"
+    + "vn 0 0 1\r\ns off\r\n\r\nusemtl worn brass\r\nf 1/1/1 2/2/1 3/3/1 4/4/1\r\n"
+    + "f 2/5 5/6 6/7 3/8\r\nl 1 2\r\ng arrow\r\nv 0 0 5\r\nv 2 1 5\r\nv 4 0 5\r\nv 2 3 5\r\n"
+    + "usemtl 65535\r\nf -4//1 -3//1 -2//1 -1//1\r\n"
+
+// The same model, cut into triangles by hand.
+const hand_obj =
+  "v 0 0 5\nv 2 1 5\nv 4 0 5\nv 2 3 5\nusemtl 65535\nf 2 3 4\nf 2 4 1\nv 0 0 0\nv 1 0 0\n"
+    + "v 1 1 0\nv -0.0 1 0\nv 2 0 0.100000001\nv 2 1 0.100000001\nvt 0 0\nvt 0.5 0\nvt 0.5 1\n"
+    + "vt 0 1\nvt 0.75 0\nvt 1 0\nvt 1 1\nvt 0.75 1\nusemtl 12\nf 5/1 6/2 7/3\nf 5/1 7/3 8/4\n"
+    + "f 6/5 9/6 10/7\nf 6/5 10/7 7/8\n"
+
+const art_summary = "6 triangles in 292 bytes, 92.4% of the old writer's 316\n"
+
+test "import cuts an artist's faces as they'd be cut by hand" with scenarios {
+  with_tool(() => {
+    write_file("show.txt", show_list)
+    write_file("art.obj", art_obj)
+    write_file("hand.obj", hand_obj)
+    expect run_command("import art.obj art.strp --materials show.txt")
+      == CommandResult { stdout: art_summary }
+    expect run_command("import hand.obj hand.strp") == CommandResult { stdout: art_summary }
+    expect run_command("compare art.strp hand.strp")
+      == CommandResult { stdout: "both have the same 6 triangles\n" }
+  })
+}

@@ -7,6 +7,8 @@ pub data Corner { x: u32, y: u32, z: u32, u: u32, v: u32 }
 pub data Position { x: u32, y: u32, z: u32 }
 pub data TexturePair { u: u32, v: u32 }
 
+pub fn Corner.position(self) -> Position { Position { x: @x, y: @y, z: @z } }
+
 pub type Material = u16
 
 // A chunk's corner numbers have 16 bits. Tests pass a lower limit, to fill chunks sooner.

@@ -11,13 +11,13 @@ pub type Piece = [Size; 3]
 // Each corner has the node of its own number. One where a ring was split has a further node.
 type Node { corner: Size, previous: Size, next: Size, is_cut_off: Bool = false }
 
-// An edge that the line crosses, with the inside of the face above it. `latest` is the node that was
-// swept last between this edge and the next one up.
+// An edge that the line crosses, with the inside of the face above it. `latest` is the node that
+// was swept last between this edge and the next one up.
 type Floor { from: Size, to: Size, latest: Size }
 
 type Sweep {
   nodes: List<Node>,
-  is_swept: List<Bool>,  // For each corner.
+  is_swept: List<Bool>,      // For each corner.
   floors: List<Floor> = [],  // From the bottom up.
   pieces: List<Piece> = [],
 }
@@ -47,7 +47,10 @@ pub fn cut(seen: View) -> List<Piece>? {
   }
 
   order.sort_with((first, second) => seen.is_before(first, second))
-  for corner in order { sweep.visit(corner, seen) catch _ { return none } }
+  for corner in order {
+    sweep.visit(corner, seen) catch _ { return none }
+  }
+
   if sweep.pieces.size == count - 2 and sweep.is_all_cut() { take sweep.pieces } else { none }
 }
 
@@ -77,7 +80,10 @@ fn Sweep.visit(edit self, corner: Size, seen: View) {
     @cut_behind(lower, seen)
   }
 
-  if starts_floor { @floors.insert(place, Floor { from: corner, to: after, latest: corner }) }
+  if starts_floor {
+    @floors.insert(place, Floor { from: corner, to: after, latest: corner })
+  }
+
   @cut_behind(corner, seen)
   @is_swept[corner] = true
 }
@@ -85,8 +91,8 @@ fn Sweep.visit(edit self, corner: Size, seen: View) {
 fn Sweep.corner_before(self, node: Size) -> Size { @nodes[@nodes[node].previous].corner }
 fn Sweep.corner_after(self, node: Size) -> Size { @nodes[@nodes[node].next].corner }
 
-// Splits a ring along the line from the tip of a notch back to `latest`. The tip's node stays in the
-// upper ring, and this returns its node in the lower one.
+// Splits a ring along the line from the tip of a notch back to `latest`. The tip's node stays in
+// the upper ring, and this returns its node in the lower one.
 fn Sweep.split(edit self, tip: Size, latest: Size) -> Size {
   if @nodes[latest].is_cut_off { fail Tangled {} }
   (before_tip, after_latest) = (@nodes[tip].previous, @nodes[latest].next)
@@ -130,4 +136,6 @@ fn Sweep.link(edit self, from: Size, to: Size) {
 }
 
 // A ring of two nodes has nothing inside it.
-fn Sweep.is_all_cut(self) -> Bool { @nodes.all(node => node.is_cut_off or node.previous == node.next) }
+fn Sweep.is_all_cut(self) -> Bool {
+  @nodes.all(node => node.is_cut_off or node.previous == node.next)
+}
