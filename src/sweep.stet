@@ -3,6 +3,7 @@
 // What's still uncut is kept as rings of nodes, which run counterclockwise. At each corner, the
 // sweep cuts off every triangle that the corner makes with its neighbors behind the line.
 
+import ./pile { Pile }
 import ./view { View }
 
 // The places of a triangle's corners among its face's.
@@ -18,7 +19,7 @@ type Floor { from: Size, to: Size, latest: Size }
 type Sweep {
   nodes: List<Node>,
   is_swept: List<Bool>,      // For each corner.
-  floors: List<Floor> = [],  // From the bottom up.
+  floors: Pile<Floor> = Pile(max_block_size: 512),  // From the bottom up.
   pieces: List<Piece> = [],
 }
 
@@ -58,12 +59,8 @@ fn Sweep.visit(edit self, corner: Size, seen: View) {
   (before, after) = (@corner_before(corner), @corner_after(corner))
   (ends_floor, starts_floor) = (@is_swept[before], not @is_swept[after])
 
-  // The floor that ends here, or that starts here, has this place among the others.
-  place = @floors.partition_point(floor => seen.turn(floor.from, floor.to, corner) is :left)
-  if ends_floor {
-    if @floors.get(place)?.to != corner { fail Tangled {} }
-    @floors.remove(place)
-  }
+  @floors.seek(floor => seen.turn(floor.from, floor.to, corner) is :left)
+  if ends_floor and @floors.remove_above()?.to != corner { fail Tangled {} }
 
   // Whether the inside of the face is just below this corner.
   is_over_inside = if ends_floor == starts_floor {
@@ -73,15 +70,14 @@ fn Sweep.visit(edit self, corner: Size, seen: View) {
   }
 
   if is_over_inside {
-    if place == 0 { fail Tangled {} }
-    latest = @floors[place - 1].latest
+    latest = @floors.below()?.latest else fail Tangled {}
     lower = if starts_floor { @split(corner, latest) } else { corner }
-    @floors[place - 1].latest = lower
+    if edit @floors.below() is some(floor) { floor.latest = lower }
     @cut_behind(lower, seen)
   }
 
   if starts_floor {
-    @floors.insert(place, Floor { from: corner, to: after, latest: corner })
+    @floors.insert(Floor { from: corner, to: after, latest: corner })
   }
 
   @cut_behind(corner, seen)
