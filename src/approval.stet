@@ -1,13 +1,16 @@
-// The last check on a file before it's saved, made with the farm's own C code.
+// The last check on a file before it's saved. For strips, it's made with the farm's own C code.
 
 import ./comparison { has_same_triangles, is_same_model }
+import ./importing
 import ./legacy { Legacy }
+import ./materials { MaterialList }
 import ./model { Triangle, max_corners }
 
 pub table Rejection | message: LogLine {
   unreadable        | "the old reader can't read it"
   different         | "the old reader recovers different triangles from it"
   larger            | "it's larger than the old writer's"
+  not_imported_back | "importing it wouldn't give back the same triangles"
 }
 
 // Fails unless the file is fit to stand for the model. Returns the size of the old writer's file.
@@ -47,4 +50,14 @@ pub fn approve(model: [Triangle], file: [u8]) -> Size {
   recovered = Legacy.read(file) catch _ { fail Rejection.unreadable }
   if not is_same_model(recovered, model) { fail Rejection.different }
   old_size
+}
+
+// Fails unless importing the OBJ file with this list would give back the model.
+pub fn approve_export(model: [Triangle], file: [u8], list: MaterialList) {
+  claim succeeds == any importing.read(read, used) returned imported {
+    read == file and identical(used, list) and has_same_triangles(imported, model)
+  }
+
+  imported = importing.read(file, list) catch _ { fail Rejection.not_imported_back }
+  if not is_same_model(imported, model) { fail Rejection.not_imported_back }
 }

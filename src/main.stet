@@ -6,6 +6,7 @@ import random
 import system
 import ./approval
 import ./comparison
+import ./exporting
 import ./importing
 import ./legacy { Legacy }
 import ./materials { MaterialList }
@@ -20,8 +21,12 @@ claim never uses files except [files.read, io.save, Snapshot.replace_if_unchange
 
 spec fn may_save(path: Path, bytes: [u8]) -> Bool {
   any cli.read<Command>(_, _, _, _, _) returned command {
-    any approval.approve(model, file) returned _ {
-      file == bytes and asks_to_save(command, model, path)
+    if command is :export(options) {
+      path == options.out.path() and was_exported(options, bytes)
+    } else {
+      any approval.approve(model, file) returned _ {
+        file == bytes and asks_to_save(command, model, path)
+      }
     }
   }
 }
@@ -31,7 +36,7 @@ spec fn asks_to_save(command: Command, model: [Triangle], path: Path) -> Bool {
     :generate(options) => path == options.out.path() and was_generated(options, model)
     :repack(input, out) => path == out.path() and was_recovered(input, model)
     :import(options) => path == options.out.path() and was_imported(options, model)
-    :count(_) | :compare(_, _) => false
+    :count(_) | :compare(_, _) | :export(_) => false
   }
 }
 
@@ -57,6 +62,13 @@ spec fn was_imported(options: Conversion, model: [Triangle]) -> Bool {
   }
 }
 
+// Whether these bytes were approved as an export of the input, with the list that was named.
+spec fn was_exported(options: Conversion, bytes: [u8]) -> Bool {
+  any approval.approve_export(model, file, list) returned _ {
+    file == bytes and was_recovered(options.input, model) and was_listed(options.materials, list)
+  }
+}
+
 spec fn was_loaded(file: cli.File, bytes: [u8]) -> Bool {
   any io.read(path, _) returned contents { path == file.path() and contents == bytes }
 }
@@ -78,6 +90,7 @@ type Command =
   // check that it recovers the same ones from both files
   | compare(first: cli.File, second: cli.File)
   | import(Conversion)  // write a Wavefront OBJ file as strips
+  | export(Conversion)  // write a model as a Wavefront OBJ file
 
 data Generate {
   shape: shapes.Shape,  // sheet, terrain, globe, ring, fan or scraps
@@ -124,15 +137,13 @@ fn visible_count(model: [Triangle]) -> Text {
   model.count(triangle => triangle.is_visible()).with_noun("triangle", "triangles")
 }
 
+fn check_failure(rejection: approval.Rejection) -> Failure {
+  Failure { exit_code: rejected, message: "the file wasn't saved, because {rejection.message}" }
+}
+
 // Makes the last check on a model's file, and says how it compares with the old writer's.
 fn check(model: [Triangle], bytes: [u8]) -> Text {
-  old_size = approval.approve(model, bytes) catch rejection {
-    fail Failure {
-      exit_code: rejected,
-      message: "the file wasn't saved, because {rejection.message}",
-    }
-  }
-
+  old_size = approval.approve(model, bytes) catch e { fail check_failure(e) }
   percent = 100.0 * F64(bytes.size) / F64(old_size)
   "{visible_count(model)} in {bytes.size.with_commas()} bytes, "
     + "{percent.to_fixed(1)}% of the old writer's {old_size.with_commas()}"
@@ -241,6 +252,14 @@ fn import_obj(options: Conversion) {
   save_conversion(options, bytes, check(model, bytes))
 }
 
+fn export_obj(options: Conversion) {
+  list = load_list(options.materials)
+  model = recover(options.input, load(options.input))
+  bytes = exporting.write(model, list) catch e { fail refusal(options.input, "{e}") }
+  approval.approve_export(model, bytes, list) catch e { fail check_failure(e) }
+  save_conversion(options, bytes, visible_count(model))
+}
+
 spec fn were_compared(first_file: cli.File, second_file: cli.File, are_same: Bool) -> Bool {
   any comparison.is_same_model(first, second) returned verdict {
     verdict == are_same and was_recovered(first_file, first) and was_recovered(second_file, second)
@@ -261,7 +280,7 @@ fn compare(first_file: cli.File, second_file: cli.File) {
 }
 
 fn run(command: Command) {
-  claim if succeeds and command is :generate(_) | :repack(_, _) | :import(_) {
+  claim if succeeds and command is :generate(_) | :repack(_, _) | :import(_) | :export(_) {
     io.save returned _ or Snapshot.replace_if_unchanged returned _
   }
 
@@ -280,6 +299,7 @@ fn run(command: Command) {
     :count(file) => Console.print(visible_count(recover(file, load(file))))
     :compare(first, second) => compare(first, second)
     :import(options) => import_obj(options)
+    :export(options) => export_obj(options)
   }
 }
 

@@ -1,7 +1,8 @@
 // These tests run the real main, and the real C code, on a simulated machine.
 import file_details
 import server/scenarios {
-  CommandResult, check_all_or_nothing, check_concurrent, read_file_bytes, run_command, write_file,
+  CommandResult, check_all_or_nothing, check_concurrent, read_file, read_file_bytes, run_command,
+  write_file,
 }
 import ./samples { chunk_by_hand, corner, file_by_hand, file_of_chunks, tally }
 import ./strangers { StrangeFile }
@@ -212,6 +213,7 @@ const square_obj = "v 0 0 0\nv 1 0 0\nv 1 1 0\nv 0 1 0\nusemtl skin\nf 1 2 3 4\n
 fn write_originals() {
   write_file("show.txt", show_list)
   write_file("square.obj", square_obj)
+  write_file("quad", separate_quad())
 }
 
 fn saved_model(path: Str) -> List<Triangle> {
@@ -294,15 +296,17 @@ test "import reports a file that fails the last check, or can't be saved" with s
 }
 
 test "an output that's the input or the list is refused, by any name" with scenarios {
-  original = each("square.obj", "show.txt")
+  (command, input) = each<(Text, Text)>(("import", "square.obj"), ("export", "quad"))
+  original = each<Text>(input, "show.txt")
   out = each<Text>(original, "./{original}", "{original}.link", "{original}.hard")
   with_tool(() => {
     write_originals()
     file_details.make_symlink("square.obj", "square.obj.link")
+    file_details.make_symlink("quad", "quad.link")
     file_details.make_symlink("show.txt", "show.txt.link")
     file_details.make_hard_link("./{original}", "./{original}.hard")
     before = [read_file_bytes(original), read_file_bytes(out)]
-    expect run_command("import square.obj {out} --materials show.txt")
+    expect run_command("{command} {input} {out} --materials show.txt")
       == refused("{original}: it's also the output, so converting would destroy it")
     expect [read_file_bytes(original), read_file_bytes(out)] == before
   })
@@ -312,17 +316,28 @@ test "whatever fails, a conversion leaves the old output or the new one" with sc
   with_tool(() => {
     write_originals()
     write_file("out", "precious")
-    check_all_or_nothing("import square.obj out --materials show.txt")
+    check_all_or_nothing("{each("import square.obj", "export quad")} out --materials show.txt")
   })
 }
 
 test "a conversion doesn't destroy an original that's saved again meanwhile" with scenarios {
+  (command, input) = each<(Text, Text)>(("import", "square.obj"), ("export", "quad"))
   with_tool(() => {
     write_originals()
     check_concurrent(
-      "import square.obj square.obj --materials show.txt",
-      "generate sheet square.obj --detail 3",
+      "{command} {input} {input} --materials show.txt",
+      "generate sheet {input} --detail 3",
     )
+  })
+}
+
+test "a conversion and another run act as if one ran after the other" with scenarios {
+  conversion = each("import square.obj quad --materials show.txt", "export quad square.obj")
+  with_tool(() => {
+    write_originals()
+    other = each("repack quad quad", "generate fan quad --detail 3")
+    check_concurrent(conversion, other, busy: ["busy"])
+    check_concurrent(other, conversion, busy: ["busy"])
   })
 }
 
@@ -353,5 +368,60 @@ test "import cuts an artist's faces as they'd be cut by hand" with scenarios {
     expect run_command("import hand.obj hand.strp") == CommandResult { stdout: art_summary }
     expect run_command("compare art.strp hand.strp")
       == CommandResult { stdout: "both have the same 6 triangles\n" }
+  })
+}
+
+test "an artist's model survives going out and coming in again" with scenarios {
+  (list, name) = each<(Text, Text)>(("", "12"), (" --materials show.txt", "worn brass"))
+  with_tool(() => {
+    write_file("show.txt", show_list)
+    write_file("art.obj", art_obj)
+    write_file("hand.obj", hand_obj)
+    expect run_command("import art.obj art.strp --materials show.txt").exit_code == 0
+    expect run_command("export art.strp back.obj{list}")
+      == CommandResult { stdout: "6 triangles\n" }
+    expect read_file("back.obj") is some(back) and back.contains("\nusemtl {name}\n")
+    expect run_command("import back.obj back.strp{list}") == CommandResult { stdout: art_summary }
+    expect run_command("import hand.obj hand.strp").exit_code == 0
+    expect run_command("compare back.strp hand.strp")
+      == CommandResult { stdout: "both have the same 6 triangles\n" }
+  })
+}
+
+test "any file's visible triangles come back from its export, if they're finite" (file: StrangeFile)
+    with scenarios {
+  expected = tally(file.triangles())
+  is_finite = expected.all(((c, _, _, _), _) => {
+    [c.x, c.y, c.z, c.u, c.v].all(bits => (bits & 0x7f80_0000) != 0x7f80_0000)
+  })
+
+  with_tool(() => {
+    write_file("a", file.bytes())
+    exported = run_command("export a a.obj")
+    if is_finite {
+      expect exported == run_command("count a")
+      expect run_command("import a.obj b").exit_code == 0
+      expect tally(saved_model("b")) == expected
+    } else {
+      expect exported
+        == refused("a: a triangle has a NaN or an infinity, which an OBJ file can't hold")
+      expect read_file_bytes("a.obj") is none
+    }
+  })
+}
+
+test "a refused export leaves the output" with scenarios {
+  (arguments, message) = each<(Text, Text)>(
+    ("square.obj a", "square.obj: it isn't a strip model (at byte 0)"),
+    ("quad a --materials digits.txt", "digits.txt: line 1: a name can't be digits alone"),
+    ("x a", `"x": no such file or folder`),
+  )
+
+  with_tool(() => {
+    write_originals()
+    write_file("digits.txt", "0 1")
+    write_file("a", "precious")
+    expect run_command("export {arguments}") == refused(message)
+    expect read_file_bytes("a") == "precious".bytes
   })
 }

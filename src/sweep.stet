@@ -18,7 +18,7 @@ type Floor { from: Size, to: Size, latest: Size }
 
 type Sweep {
   nodes: List<Node>,
-  is_swept: List<Bool>,      // For each corner.
+  is_swept: List<Bool>,                             // For each corner.
   floors: Pile<Floor> = Pile(max_block_size: 512),  // From the bottom up.
   pieces: List<Piece> = [],
 }

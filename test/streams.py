@@ -12,6 +12,7 @@ commands = [
     "generate globe {} --detail 50 --old-writer",
     "repack old {}",
     "import square.obj {}",
+    "export old {}",
 ]
 
 # An output, and the redirections that lead it to the shell's standard output.
@@ -44,7 +45,7 @@ run("generate terrain old --detail 50 --old-writer")
 Path("square.obj").write_text("v 0 0 0\nv 1 0 0\nv 1 1 0\nv 0 1 0\nf 1 2 3 4\n")
 wrong = []
 for command, (out, redirections), receive in itertools.product(commands, outputs, [through_pipe, through_file]):
-    assert b" triangles in " in run(command.format("plain"))
+    assert (b" triangles\n" if command.startswith("export") else b" triangles in ") in run(command.format("plain"))
     arguments = f"{command.format(out)} {redirections}"
     if receive(arguments) != Path("plain").read_bytes():
         wrong.append(f"{arguments} ({receive.__name__})")
