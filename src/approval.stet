@@ -54,8 +54,17 @@ pub fn approve(model: [Triangle], file: [u8]) -> Size {
 
 // Fails unless importing the OBJ file with this list would give back the model.
 pub fn approve_export(model: [Triangle], file: [u8], list: MaterialList) {
-  claim succeeds == any importing.read(read, used) returned imported {
-    read == file and identical(used, list) and has_same_triangles(imported, model)
+  claim if succeeds {
+    any importing.read(read, used) returned imported {
+      read == file and identical(used, list) and has_same_triangles(imported, model)
+    }
+  }
+
+  // A good export is never rejected.
+  claim if fails {
+    importing.read(file, list) failed _ or any importing.read(read, used) returned imported {
+      read == file and identical(used, list) and not has_same_triangles(imported, model)
+    }
   }
 
   imported = importing.read(file, list) catch _ { fail Rejection.not_imported_back }

@@ -15,6 +15,8 @@ pub NotFinite is Shown {
 
 // Writes a face for each visible triangle, with each material's faces together.
 pub fn write(model: [Triangle], list: MaterialList) -> List<u8> {
+  claim fails == model.any(triangle => triangle.is_visible() and has_nan_or_infinity(triangle))
+
   var visible = model.filter(triangle => triangle.is_visible())
   if not visible.all(is_finite) { fail NotFinite {} }
   visible.sort_by_int(triangle => Int(triangle.material))
@@ -44,7 +46,16 @@ pub fn write(model: [Triangle], list: MaterialList) -> List<u8> {
   file
 }
 
+// Those are the floats whose eight bits of exponent are all set.
+spec fn has_nan_or_infinity(triangle: Triangle) -> Bool {
+  any c in [triangle.a, triangle.b, triangle.c] {
+    any bits in [c.x, c.y, c.z, c.u, c.v] { (bits & 0x7f80_0000) == 0x7f80_0000 }
+  }
+}
+
 fn is_finite(triangle: Triangle) -> Bool {
+  claim result == not has_nan_or_infinity(triangle)
+
   [triangle.a, triangle.b, triangle.c].all(
     c => [c.x, c.y, c.z, c.u, c.v].all(bits => F32.from_bits(bits).is_finite())
   )

@@ -22,7 +22,7 @@ claim never uses files except [files.read, io.save, Snapshot.replace_if_unchange
 spec fn may_save(path: Path, bytes: [u8]) -> Bool {
   any cli.read<Command>(_, _, _, _, _) returned command {
     if command is :export(options) {
-      path == options.out.path() and was_exported(options, bytes)
+      is_safe_output(options, path) and was_exported(options, bytes)
     } else {
       any approval.approve(model, file) returned _ {
         file == bytes and asks_to_save(command, model, path)
@@ -35,9 +35,20 @@ spec fn asks_to_save(command: Command, model: [Triangle], path: Path) -> Bool {
   match command {
     :generate(options) => path == options.out.path() and was_generated(options, model)
     :repack(input, out) => path == out.path() and was_recovered(input, model)
-    :import(options) => path == options.out.path() and was_imported(options, model)
+    :import(options) => is_safe_output(options, path) and was_imported(options, model)
     :count(_) | :compare(_, _) | :export(_) => false
   }
+}
+
+// Whether this is the output that was named, and it was found to be neither the input nor the list.
+spec fn is_safe_output(options: Conversion, path: Path) -> Bool {
+  path == options.out.path()
+    and is_other_file(path, options.input)
+    and if options.materials is some(list) { is_other_file(path, list) }
+}
+
+spec fn is_other_file(path: Path, original: cli.File) -> Bool {
+  any io.is_same_file(first, second) returned false { first == path and second == original.path() }
 }
 
 // Whether these are the triangles of the chosen shape, in any order.

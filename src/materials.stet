@@ -6,6 +6,9 @@ import ./model { Material }
 pub type Name = List<u8>
 
 pub type MaterialList { numbers: Map<Name, Material> = Map(), names: Map<Material, Name> = Map() }
+  // No two materials share a name, and no name could be taken for a number.
+  claim every name, number in @numbers { @names.get(number) == name }
+  claim every number, name in @names { @numbers.get(name) == number and not is_digits(name) }
 
 pub table Problem | message: LogLine {
   bad_number      | "expected a number from 0 to 65,535, and then a name"
@@ -50,6 +53,11 @@ fn parse_number(digits: [u8]) -> Material? { u16.of(try digits.parse_digits(10))
 
 // A name of digits alone is that number, and any other has to be in the list.
 pub fn MaterialList.number_of(self, name: [u8]) -> Material? {
+  // A number is never guessed.
+  claim every number: Material {
+    (result == number) == (name.parse_digits(10) == Int(number) or @names.get(number) == name)
+  }
+
   if is_digits(name) { parse_number(name) } else { @numbers.get(name) }
 }
 
