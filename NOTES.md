@@ -1,7 +1,7 @@
 # Notes
 
 ## Open questions about the spec
-None.
+- **Should an OBJ whose lines end in CR alone be refused?** Lines end in LF or CRLF, so such a file is one long line. If that begins with `#` or a skipped keyword, the import succeeds and says `0 triangles`.
 
 ## Rules that must always hold
 1. Every visible triangle of my model comes back from the old reader exactly once, and no other triangle appears.

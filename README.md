@@ -28,16 +28,49 @@ Most shapes come to 60% to 65% of the old size, and most of what's left is the c
 shuffled model gains more if it needs several chunks, and comes to about 20% at a million triangles.
 Each million triangles takes about 2 seconds and 300 MB, with the check.
 
+## Artists' models
+`import` and `export` convert from and to Wavefront OBJ.
+
+    $ cat show.txt
+    3 skin
+    12 worn brass
+    $ tmp/strips import art.obj art.strp --materials show.txt
+    6 triangles in 292 bytes, 92.4% of the old writer's 316
+    $ tmp/strips export art.strp back.obj --materials show.txt
+    6 triangles
+
+`import` reads `v`, `vt`, `f` and `usemtl`. It skips blank lines, `#` lines, `vn`, `o`, `g`, `s`,
+`mtllib`, `l` and `p`, and refuses any other keyword. Each number becomes the nearest 32-bit float,
+which has to be finite, and each index has to name an earlier line. A face is fanned from its first
+corner. If that would turn a triangle over, as seen along the face's average normal, it's cut another
+way. One that crosses or touches itself in that view, or has no area, may stay a fan.
+
+A material's name is the rest of its `usemtl` line. Digits alone are the farm's number, from 0 to
+65,535, and any other name has to be in the list. Faces before any `usemtl` have material 0. The list
+may have blank and `#` lines, but can't repeat a number or a name, or have a name of digits alone.
+
+`export` writes a face for each visible triangle, and each distinct position and texture pair once.
+Materials come in rising order, named from the list or else by number. It refuses a model whose
+visible triangles hold a NaN or an infinity.
+
+Both refuse an output that's the input or the list, by any name. A refusal exits with 2, leaves the
+output as it was, and names the first bad line of an OBJ or a list. A million triangles take 2 to 5
+seconds either way, or about 13 if they're all one spiky face.
+
 ## How it works
 The writer numbers the corners (mesh), gathers triangles into patches of at most 65,536 corners
 (chunking), pairs triangles across their edges (neighbors), walks from one to the next (growing and
 strip), and encodes the result (format). The old reader and writer are src/legacy.c, which runs in
 a sandbox.
 
+An import reads the lines (importing), looks at each face in exact arithmetic (view), and fans it
+(cutting) or sweeps a line across it (sweep). Its triangles then go to the writer.
+
 ## What's sure
-**Checked on every save.** Before a file is saved, the old reader has to recover the model's visible
-triangles from it, each as many times as the model has it, with the same facing, material, positions
-and texture coordinates. It also has to be no larger than the old writer's file for that model.
+**Checked on every save.** Before strips are saved, the old reader has to recover the model's visible
+triangles from them, each as many times as the model has it, with the same facing, material, positions
+and texture coordinates. The file also has to be no larger than the old writer's for that model.
+Before an OBJ is saved, importing it with the same list has to give back those same triangles.
 
 **Proved of the new writer,** for every model (the claims of `write`, in src/writer.stet).
 - Its file keeps to FORMAT.md, so no chunk has too many corners and no strip names a missing one.
@@ -56,18 +89,34 @@ save is still checked.
 **Proved of the commands.**
 - No file is saved unless those bytes passed the check above, and only at the path that was asked for.
   `repack` checks them against what the old reader recovered from its input. `generate` checks them
-  against the triangles that it made for that shape and detail.
-- If `generate` or `repack` succeeds, it has saved a file. `repack`'s is smaller than its input, or the
-  same bytes.
-- The check only rejects a file for a reason that's true, going by what the C code returned.
+  against the triangles that it made for that shape and detail. `import` checks them against the
+  triangles that it read from its input, and `export` against what the old reader recovered from its
+  input, each with the list that was named.
+- If `generate`, `repack`, `import` or `export` succeeds, it has saved a file. `repack`'s is smaller
+  than its input, or the same bytes.
+- `import` and `export` only save once the system has said that the output is a different file from
+  the input and the list.
+- The check only rejects a file for a reason that's true, going by what the C code or the OBJ reader
+  returned.
 - The comparison calls two models the same exactly when they have the same visible triangles, in any
   order and starting at any corner. `compare` only says that two files are the same, or differ, if
   that's the comparison's answer for what the old reader recovered from them.
 
+**Proved of OBJ files and lists.**
+- Looking up a name gives a number exactly when the name is that number's digits, or the list has it
+  for that number. No two materials in a list share a name.
+- A face of n corners is cut into n − 2 triangles.
+- The OBJ writer refuses a model exactly when a visible triangle holds a NaN or an infinity.
+
 **Only tested.**
+- Reading an OBJ or a list: its numbers, indexes, names and refusals, and which material a face gets.
+- That a face's triangles cover it exactly, with none turned over, and are a fan if they can be. That's
+  tried on every small outline and on generated ones, and by test/obj.py on bent ones of every size.
+- That an export passes its check, shares its positions and texture pairs, and keeps each material's
+  faces together. test/obj.py reads it with a reader of its own, but no modeling tool has opened one.
 - All of the C code. The reader is compared with src/reading.stet on generated and damaged files, and
   the writer's sizes with `old_size`. test/large.py reads both writers' files with a reader of its own.
-- That `generate` and `repack` hand the writer's file to the check, so that a good model is saved.
+- That `generate`, `repack` and `import` hand the writer's file to the check, so that a good model is saved.
   `repack` is tried on generated files that neither writer would make, with corners that are stored
   twice or never used, empty chunks and stitched strips.
 - How much smaller the files are, the generated shapes, and what `--seed` does.
