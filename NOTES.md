@@ -1,7 +1,8 @@
 # Notes
 
 ## Open questions about the spec
-- **Should an OBJ whose lines end in CR alone be refused?** Lines end in LF or CRLF, so such a file is one long line. If that begins with `#` or a skipped keyword, the import succeeds and says `0 triangles`.
+- **Should a scale that mirrors a model keep its fronts on the outside?** The ticket doesn't say. One or three negative factors make a mirror image, which would be inside out if its corners kept their order. That would break rules 2 and 8, so each triangle's corners are reversed.
+- **Should a scale that collapses a triangle be refused?** Rounding the products can make two corners of a visible triangle the same, and it would then vanish, against rules 8 and 9. So its `f` line is a bad line, even if the triangle is a sliver or has no area. An ordinary factor such as 0.01 can do that to corners that are one float apart.
 
 ## Rules that must always hold
 1. Every visible triangle of my model comes back from the old reader exactly once, and no other triangle appears.
@@ -14,6 +15,8 @@
 8. Every visible triangle cut from my faces comes back from the old reader exactly once, with its facing, material and seams, in a file no larger than the old writer's.
 9. A material's number is never guessed, and no surface of an OBJ silently vanishes.
 10. Importing or exporting never replaces its own input or list, by any name.
+11. `--scale 1` saves the same bytes as leaving the option out.
+12. Scaling changes no texture coordinate.
 
 ## Other rules
 - The farm's format is the one in FORMAT.md.
@@ -33,8 +36,15 @@
 - A face's average normal is the sum of its fan's normals, each weighted by its area. Whether a triangle is turned over is decided exactly, from the 32-bit corners. One with no area in that view isn't turned over.
 - A corner that's at the same place in that view as the one before it doesn't count as the face touching itself.
 - The further numbers on `v` and `vt` have to be numbers that would be accepted, and a normal's index has to be a whole number. So a comment after a `v`, `vt` or `f` is refused, and one after a material's name is part of the name.
+- A line that has a CR with no LF right after it is a bad line, even a comment, one that would be skipped, or the file's last. Only an LF starts a new line, when lines are counted.
 - Any line may be indented, and a byte order mark at the start of a file is skipped.
 - Names are compared byte for byte, and needn't be UTF-8. A `usemtl` needs a name, and one that the list lacks is refused even if no face uses it.
-- The refusal of an OBJ names all of its unlisted materials, even if its first bad line is about something else.
+- The refusal of an OBJ names all of its unlisted materials, even if its first bad line is about something else. A line with a stray CR names none.
 - The list is read before the input, and a bad one is refused even if no name in it is needed.
 - An export has only the positions and texture pairs of visible triangles, and no normals or `mtllib`. Material 0 gets a `usemtl` like any other, and an empty model gives an empty file.
+
+## Other rules for `import --scale`
+- There's one factor, or three for x, y and z. Each is read as the nearest 64-bit float, which can't be zero and has to be finite, but needn't fit in 32 bits.
+- A coordinate is read as a 32-bit float and multiplied in 64 bits, and the product becomes the nearest 32-bit float, with the usual sign if it's zero. A `v` line with a product that rounds to infinity is a bad line, even if no face uses it. Its further numbers aren't scaled.
+- Faces are cut before they're scaled, and aren't cut again if rounding the products bends a sliver over.
+- Corners that scaling makes the same in all five numbers become one, unless they're in one visible triangle. The summary is for the scaled model.
