@@ -53,9 +53,11 @@ may have blank and `#` lines, but can't repeat a number or a name, or have a nam
 Materials come in rising order, named from the list or else by number. It refuses a model whose
 visible triangles hold a NaN or an infinity.
 
-Both refuse an output that's the input or the list, by any name. A refusal exits with 2, leaves the
-output as it was, and names the first bad line of an OBJ or a list. A million triangles take 2 to 5
-seconds either way, or about 13 if they're all one spiky face.
+Lines end in LF or CRLF. In an OBJ or a list, a line with any other CR is bad, even if it's a comment.
+
+Both commands refuse an output that's the input or the list, by any name. A refusal exits with 2,
+leaves the output as it was, and names the first bad line of an OBJ or a list. A million triangles
+take 2 to 5 seconds either way, or about 13 if they're all one spiky face.
 
 ## How it works
 The writer numbers the corners (mesh), gathers triangles into patches of at most 65,536 corners

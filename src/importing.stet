@@ -6,6 +6,7 @@ import ./materials { MaterialList, Name }
 import ./model { Corner, Material, Position, TexturePair, Triangle }
 
 pub table Problem  | message: LogLine {
+  stray_cr         | "a CR has to have an LF right after it"
   unknown_keyword  | "that keyword isn't supported"
   bad_number       | "expected a number that a 32-bit float can hold"
   short_position   | "`v` needs three numbers"
@@ -53,6 +54,7 @@ pub fn read(file: [u8], list: MaterialList) -> List<Triangle> {
 }
 
 fn Reader.read_line(edit self, line: Line, list: MaterialList) {
+  if line.has_stray_cr { fail Problem.stray_cr }
   match line.first_word {
     "v" => {
       [x, y, z, ..] = read_numbers(line) else fail Problem.short_position
@@ -125,7 +127,7 @@ fn read_material(line: Line, list: MaterialList) -> Material {
 fn unlisted_names(all_lines: [Line], list: MaterialList) -> List<Name> {
   var names = Set<Name>()
   for line in all_lines {
-    if line.first_word != "usemtl".bytes { continue }
+    if line.first_word != "usemtl".bytes or line.has_stray_cr { continue }
     _ = read_material(line, list) catch problem {
       if problem is :unlisted { names.add(line.rest.trim()) }
     }

@@ -68,6 +68,7 @@ test "comments and names needn't be UTF-8" {
 }
 
 const bad_lines: List<(Problem, List<Text>)> = [
+  (:stray_cr, ["# a\rf 1 2 3", "g a\rf 1 2 3", "v 0 0 0\r\r", "\r ", "usemtl fur\rf 1 2 3"]),
   (:unknown_keyword, ["surf 0 1 0 1 1 2 3", "vp 0 0", "F 1 2 3", "f1 2 3", "fo 1 2 3"]),
   (:bad_number, ["v 0 0 nan", "v inf 0 0", "vt -inf", "vt 0 3.4028235677973367e38", "vt 1e999"]),
   (:bad_number, ["vt 1,5", "vt 0x10", "vt 1_0", "vt 1e", "vt .", "v 0 0 0 nan", "v 0 0 0 # tip"]),
@@ -99,4 +100,9 @@ test "a refusal names each unlisted material once, wherever it is" {
     == `line 2: that material has no number. A --materials list has to name "red velvet", "-1"`
   expect message("f 1\nusemtl 70000\nusemtl fur")
     == "line 1: a corner doesn't name an earlier `v`. A --materials list has to name \"fur\""
+}
+
+test "a stray CR is refused at the end of a file, but an earlier bad line comes first" {
+  expect message("{three}f 1 2 3\r") == "line 4: a CR has to have an LF right after it"
+  expect message("vt\n# a\rb") == "line 1: `vt` needs a number"
 }

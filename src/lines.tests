@@ -17,3 +17,14 @@ test "blank lines and comments are skipped, but they're counted" {
 test "a byte order mark is skipped only at the start" {
   expect describe("\u{feff}a\n\u{feff}b") == ["1 a: ", "2 \u{feff}b: "]
 }
+
+test "a line is marked exactly when it has a CR with no LF right after it" {
+  file = List.filled_by(5, _ => each<Text>("\r", "\n", "#", " ", "a")).join("")
+  var number = 1, expected = List<Int>()
+  for at, byte in file.bytes {
+    if byte == '\n' { number += 1 }
+    if byte == '\r' and file.get(at + 1) != '\n' { expected.push_unique(number) }
+  }
+
+  expect read(file).filter(line => line.has_stray_cr).map(line => Int(line.number)) == expected
+}

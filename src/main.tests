@@ -254,12 +254,14 @@ test "a refused import names the file and the line, and leaves the output" with 
       `coat.obj: line 4: that material has no number. A --materials list has to name "velvet", "chrome"`,
     ),
     ("square.obj a --materials twice.txt", "twice.txt: line 4: an earlier line has that name"),
+    ("mac.obj a", "mac.obj: line 1: a CR has to have an LF right after it"),
     ("square.obj a --materials x", `"x": no such file or folder`),
     ("x a", `"x": no such file or folder`),
   )
   with_tool(() => {
     write_originals()
     write_file("twice.txt", "{show_list}4 skin")
+    write_file("mac.obj", "# from an old tool\rv 0 0 0\rv 1 0 0\rv 0 1 0\rf 1 2 3\r")
     write_file(
       "early.obj",
       "v 0 0 0\nv 1 0 0\n# the third corner comes too late\nf 1 2 3\nv 0 1 0\n",
@@ -414,12 +416,14 @@ test "a refused export leaves the output" with scenarios {
   (arguments, message) = each<(Text, Text)>(
     ("square.obj a", "square.obj: it isn't a strip model (at byte 0)"),
     ("quad a --materials digits.txt", "digits.txt: line 1: a name can't be digits alone"),
+    ("quad a --materials mac.txt", "mac.txt: line 1: a CR has to have an LF right after it"),
     ("x a", `"x": no such file or folder`),
   )
 
   with_tool(() => {
     write_originals()
     write_file("digits.txt", "0 1")
+    write_file("mac.txt", "0 skin\r")
     write_file("a", "precious")
     expect run_command("export {arguments}") == refused(message)
     expect read_file_bytes("a") == "precious".bytes

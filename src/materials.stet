@@ -11,6 +11,7 @@ pub type MaterialList { numbers: Map<Name, Material> = Map(), names: Map<Materia
   claim every number, name in @names { @numbers.get(name) == number and not is_digits(name) }
 
 pub table Problem | message: LogLine {
+  stray_cr        | "a CR has to have an LF right after it"
   bad_number      | "expected a number from 0 to 65,535, and then a name"
   no_name         | "the number has no name"
   numeric_name    | "a name can't be digits alone"
@@ -31,6 +32,7 @@ pub spec fn MaterialList.is_empty(self) -> Bool { @numbers.is_empty() and @names
 pub fn read(file: [u8]) -> MaterialList {
   var list = MaterialList()
   for line in lines.read(file) {
+    if line.has_stray_cr { fail BadLine { number: line.number, problem: :stray_cr } }
     list.add(line.first_word, line.rest.trim()) catch problem {
       fail BadLine { number: line.number, problem }
     }

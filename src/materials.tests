@@ -25,6 +25,9 @@ fn refusal(file: Str) -> BadLine? {
 
 test "a bad list is refused at its first bad line" {
   (line, problem) = each<(Text, Problem)>(
+    ("# old\r4 fur", :stray_cr),
+    ("4 fur\r5 felt", :stray_cr),
+    ("4 fur\r\r", :stray_cr),
     ("fur 4", :bad_number),
     ("4fur", :bad_number),
     ("-4 fur", :bad_number),
