@@ -44,7 +44,7 @@
 - An export has only the positions and texture pairs of visible triangles, and no normals or `mtllib`. Material 0 gets a `usemtl` like any other, and an empty model gives an empty file.
 
 ## Other rules for `import --scale`
-- There's one factor, or three for x, y and z. Each is read as the nearest 64-bit float, which can't be zero and has to be finite, but needn't fit in 32 bits.
+- There's one factor, or three for x, y and z. Each is read as the nearest 64-bit float, which can't be zero and has to be finite, but needn't fit in 32 bits. If the option is repeated, the last one counts.
 - A coordinate is read as a 32-bit float and multiplied in 64 bits, and the product becomes the nearest 32-bit float, with the usual sign if it's zero. A `v` line with a product that rounds to infinity is a bad line, even if no face uses it. Its further numbers aren't scaled.
 - Faces are cut before they're scaled, and aren't cut again if rounding the products bends a sliver over.
 - Corners that scaling makes the same in all five numbers become one, unless they're in one visible triangle. The summary is for the scaled model.

@@ -49,6 +49,16 @@ A material's name is the rest of its `usemtl` line. Digits alone are the farm's 
 65,535, and any other name has to be in the list. Faces before any `usemtl` have material 0. The list
 may have blank and `#` lines, but can't repeat a number or a name, or have a name of digits alone.
 
+`import --scale 0.01` multiplies every position by 0.01, and `--scale 1,2.5,1` gives x, y and z a
+factor each. A factor is written like a number in an OBJ, and has to be finite and not zero. Texture
+coordinates don't change, and faces are cut before they're scaled. One or three negative factors
+mirror the model, and its triangles' corners are then reversed, so that it isn't inside out. A `v`
+line is bad if a product is too large for a 32-bit float. An `f` line is bad if rounding the products
+makes two corners of a visible triangle the same, since the triangle would vanish.
+
+    $ tmp/strips import cm.obj cm.strp --scale 0.01 --materials show.txt
+    2 triangles in 108 bytes, 93.1% of the old writer's 116
+
 `export` writes a face for each visible triangle, and each distinct position and texture pair once.
 Materials come in rising order, named from the list or else by number. It refuses a model whose
 visible triangles hold a NaN or an infinity.

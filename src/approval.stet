@@ -5,6 +5,7 @@ import ./importing
 import ./legacy { Legacy }
 import ./materials { MaterialList }
 import ./model { Triangle, max_corners }
+import ./scaling { unscaled }
 
 pub table Rejection | message: LogLine {
   unreadable        | "the old reader can't read it"
@@ -55,18 +56,25 @@ pub fn approve(model: [Triangle], file: [u8]) -> Size {
 // Fails unless importing the OBJ file with this list would give back the model.
 pub fn approve_export(model: [Triangle], file: [u8], list: MaterialList) {
   claim if succeeds {
-    any importing.read(read, used) returned imported {
-      read == file and identical(used, list) and has_same_triangles(imported, model)
+    any importing.read(read, used, scale) returned imported {
+      read == file
+        and identical(used, list)
+        and identical(scale, unscaled)
+        and has_same_triangles(imported, model)
     }
   }
 
   // A good export is never rejected.
   claim if fails {
-    importing.read(file, list) failed _ or any importing.read(read, used) returned imported {
-      read == file and identical(used, list) and not has_same_triangles(imported, model)
-    }
+    importing.read(file, list, unscaled) failed _
+      or any importing.read(read, used, scale) returned imported {
+        read == file
+          and identical(used, list)
+          and identical(scale, unscaled)
+          and not has_same_triangles(imported, model)
+      }
   }
 
-  imported = importing.read(file, list) catch _ { fail Rejection.not_imported_back }
+  imported = importing.read(file, list, unscaled) catch _ { fail Rejection.not_imported_back }
   if not is_same_model(imported, model) { fail Rejection.not_imported_back }
 }

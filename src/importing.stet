@@ -4,17 +4,20 @@ import ./cutting
 import ./lines { Line, is_digits }
 import ./materials { MaterialList, Name }
 import ./model { Corner, Material, Position, TexturePair, Triangle }
+import ./scaling { Scale, unscaled }
 
 pub table Problem  | message: LogLine {
   stray_cr         | "a CR has to have an LF right after it"
   unknown_keyword  | "that keyword isn't supported"
   bad_number       | "expected a number that a 32-bit float can hold"
   short_position   | "`v` needs three numbers"
+  scaled_too_far   | "--scale makes a coordinate too large for a 32-bit float"
   short_pair       | "`vt` needs a number"
   short_face       | "a face needs three corners"
   bad_corner       | "a corner has to be v, v/vt, v//vn or v/vt/vn"
   unknown_position | "a corner doesn't name an earlier `v`"
   unknown_pair     | "a corner doesn't name an earlier `vt`"
+  collapsed        | "--scale makes two corners of a triangle the same, so it would vanish"
   no_name          | "`usemtl` needs a name"
   large_material   | "a material's number can't be over 65,535"
   unlisted         | "that material has no number"
@@ -32,8 +35,9 @@ pub Refusal is Shown {
   }
 }
 
-// What the lines so far have said.
+// What the lines so far have said. Positions are kept unscaled, since faces are cut from those.
 type Reader {
+  scale: Scale,
   positions: List<Position> = [],
   pairs: List<TexturePair> = [],
   material: Material = 0,
@@ -41,9 +45,9 @@ type Reader {
 }
 
 // Returns the triangles in the order of the file's faces.
-pub fn read(file: [u8], list: MaterialList) -> List<Triangle> {
+pub fn read(file: [u8], list: MaterialList, scale: Scale = unscaled) -> List<Triangle> {
   all_lines = lines.read(file)
-  var reader = Reader {}
+  var reader = Reader { scale }
   for line in all_lines {
     reader.read_line(line, list) catch problem {
       fail Refusal { line_number: line.number, problem, unlisted: unlisted_names(all_lines, list) }
@@ -58,7 +62,9 @@ fn Reader.read_line(edit self, line: Line, list: MaterialList) {
   match line.first_word {
     "v" => {
       [x, y, z, ..] = read_numbers(line) else fail Problem.short_position
-      @positions.push(Position { x, y, z })
+      position = Position { x, y, z }
+      if not @scale.keeps_finite(position) { fail Problem.scaled_too_far }
+      @positions.push(position)
     }
     "vt" => {
       numbers = read_numbers(line)
@@ -81,7 +87,8 @@ fn Reader.read_face(edit self, line: Line) {
   if corners.size < 3 { fail Problem.short_face }
   for piece in cutting.cut(corners.map(corner => corner.position())) {
     (a, b, c) = (corners[piece[0]], corners[piece[1]], corners[piece[2]])
-    @triangles.push(Triangle { a, b, c, material: @material })
+    scaled = @scale.apply(Triangle { a, b, c, material: @material }) else fail Problem.collapsed
+    @triangles.push(scaled)
   }
 }
 

@@ -106,3 +106,41 @@ test "a stray CR is refused at the end of a file, but an earlier bad line comes 
   expect message("{three}f 1 2 3\r") == "line 4: a CR has to have an LF right after it"
   expect message("vt\n# a\rb") == "line 1: `vt` needs a number"
 }
+
+fn scale(text: Str) -> Scale { Scale.read(text) else panic("that isn't a scale") }
+
+test "a coordinate is rounded to 32 bits before it's scaled" {
+  expect read("v 16777217 0 0\nf 1 1 1", show(), scale("3"))[0].a.x == F32(50_331_648.0).bits()
+}
+
+test "a face is cut from the positions that the file gives" {
+  // Scaling flattens this arrowhead, and a face with no area would be fanned.
+  arrowhead = "v 0 0 5\nv 2 1 5\nv 4 0 5\nv 2 3 5\nvt 7\nvt 8\nf 1 2/1 3 4/2"
+  by_hand = "v 0 0 5\nv 2 0 5\nv 4 0 5\nv 2 0 5\nvt 7\nvt 8\nf 4/2 1 2/1\nf 4/2 2/1 3"
+  expect read(arrowhead, show(), scale("1,1e-50,1")) == read(by_hand, show())
+}
+
+test "a position that scales to infinity is a bad line, even if no face uses it" {
+  line = each("v 1e37 0 0", "v 0 -1e37 0", "v 0 0 1e37")
+  expect read("{three}f 1 2 3\n{line}\nworse", show(), scale("100")) fails Refusal {
+    line_number: 5,
+    problem: :scaled_too_far,
+    ..,
+  }
+}
+
+test "only a position's three numbers are scaled, and they have to fit before that too" {
+  expect read("v 0 0 0 1e37\nvt 1e37 1e37", show(), scale("100")) == []
+  expect read("v 1e39 0 0", show(), scale("0.01")) fails Refusal { problem: :bad_number, .. }
+}
+
+test "a face is a bad line if scaling would lose one of its triangles" {
+  // The last two positions are one float apart, and a hundredth of each is the same float.
+  file = "v 0 0 0\nv 0 1 0\nv 14.000001 1 0\nv 14.000002 1 0\nf 1 2 3\nf 1 2 4\nf 1 3 3\n"
+  expect read(file, show(), scale("0.01")).count(t => t.is_visible()) == 2
+  expect read("{file}f 1 2 3 4\nworse", show(), scale("0.01")) fails Refusal {
+    line_number: 8,
+    problem: :collapsed,
+    ..,
+  }
+}

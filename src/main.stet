@@ -11,6 +11,7 @@ import ./importing
 import ./legacy { Legacy }
 import ./materials { MaterialList }
 import ./model { Triangle, max_corners }
+import ./scaling { Scale, unscaled }
 import ./shapes
 import ./writer
 
@@ -35,7 +36,7 @@ spec fn asks_to_save(command: Command, model: [Triangle], path: Path) -> Bool {
   match command {
     :generate(options) => path == options.out.path() and was_generated(options, model)
     :repack(input, out) => path == out.path() and was_recovered(input, model)
-    :import(options) => is_safe_output(options, path) and was_imported(options, model)
+    :import(options) => is_safe_output(options.files(), path) and was_imported(options, model)
     :count(_) | :compare(_, _) | :export(_) => false
   }
 }
@@ -66,10 +67,14 @@ spec fn was_recovered(file: cli.File, model: [Triangle]) -> Bool {
   }
 }
 
-// Whether these are the triangles that were read from the input, with the list that was named.
-spec fn was_imported(options: Conversion, model: [Triangle]) -> Bool {
-  any importing.read(bytes, list) returned imported {
-    imported == model and was_loaded(options.input, bytes) and was_listed(options.materials, list)
+// Whether these are the triangles that were read from the input, with the list and the scale that
+// were named.
+spec fn was_imported(options: Import, model: [Triangle]) -> Bool {
+  any importing.read(bytes, list, scale) returned imported {
+    imported == model
+      and identical(scale, options.scale)
+      and was_loaded(options.input, bytes)
+      and was_listed(options.materials, list)
   }
 }
 
@@ -100,7 +105,7 @@ type Command =
   | count(file: cli.File)  // count the triangles that the old reader recovers from a file
   // check that it recovers the same ones from both files
   | compare(first: cli.File, second: cli.File)
-  | import(Conversion)  // write a Wavefront OBJ file as strips
+  | import(Import)      // write a Wavefront OBJ file as strips
   | export(Conversion)  // write a model as a Wavefront OBJ file
 
 data Generate {
@@ -118,8 +123,24 @@ data Conversion {
   materials: cli.File?,  // a file with a line such as `12 worn brass` for each named material
 }
 
+data Import {
+  input: cli.File,
+  out: cli.File,
+  materials: cli.File?,     // a file with a line such as `12 worn brass` for each named material
+  scale: Scale = unscaled,  // multiply positions by one factor, or by three as in 1,2.5,1
+}
+
+fn Import.files(self) -> Conversion {
+  Conversion { input: @input, out: @out, materials: @materials }
+}
+
 Command is cli.Cli
 Conversion is cli.Cli { input as "IN", out as "OUT", materials as "--materials LIST" }
+
+Import is cli.Cli {
+  input as "IN", out as "OUT", materials as "--materials LIST", scale as "--scale FACTORS"
+}
+
 Generate is cli.Cli { shape as "SHAPE", out as "OUT", detail as "--detail N" }
 
 type Failure { exit_code: u8, message: Text }
@@ -252,15 +273,15 @@ fn save_conversion(options: Conversion, bytes: [u8], summary: Str) {
   print_summary(out, summary)
 }
 
-fn load_obj(file: cli.File, list: MaterialList) -> List<Triangle> {
+fn load_obj(file: cli.File, list: MaterialList, scale: Scale) -> List<Triangle> {
   bytes = load(file)
-  importing.read(bytes, list) catch e { fail refusal(file, "{e}") }
+  importing.read(bytes, list, scale) catch e { fail refusal(file, "{e}") }
 }
 
-fn import_obj(options: Conversion) {
-  model = load_obj(options.input, load_list(options.materials))
+fn import_obj(options: Import) {
+  model = load_obj(options.input, load_list(options.materials), options.scale)
   bytes = writer.write(model, max_corners)
-  save_conversion(options, bytes, check(model, bytes))
+  save_conversion(options.files(), bytes, check(model, bytes))
 }
 
 fn export_obj(options: Conversion) {
