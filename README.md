@@ -76,7 +76,8 @@ strip), and encodes the result (format). The old reader and writer are src/legac
 a sandbox.
 
 An import reads the lines (importing), looks at each face in exact arithmetic (view), and fans it
-(cutting) or sweeps a line across it (sweep). Its triangles then go to the writer.
+(cutting) or sweeps a line across it (sweep). Its triangles are then scaled (scaling), and go to the
+writer.
 
 ## What's sure
 **Checked on every save.** Before strips are saved, the old reader has to recover the model's visible
@@ -103,7 +104,7 @@ save is still checked.
   `repack` checks them against what the old reader recovered from its input. `generate` checks them
   against the triangles that it made for that shape and detail. `import` checks them against the
   triangles that it read from its input, and `export` against what the old reader recovered from its
-  input, each with the list that was named.
+  input, each with the list that was named, and `import` with the scale that was named.
 - If `generate`, `repack`, `import` or `export` succeeds, it has saved a file. `repack`'s is smaller
   than its input, or the same bytes.
 - `import` and `export` only save once the system has said that the output is a different file from
@@ -120,7 +121,16 @@ save is still checked.
 - A face of n corners is cut into n − 2 triangles.
 - The OBJ writer refuses a model exactly when a visible triangle holds a NaN or an infinity.
 
+**Proved of scaling a triangle.**
+- Its texture coordinates and its material don't change. Each coordinate gets its own axis's factor.
+- Its corners are reversed exactly when one or three factors are negative.
+- It's visible afterward exactly if it was before, or else it's refused. It's only refused if it was
+  visible and two of its corners would become the same.
+
 **Only tested.**
+- Reading `--scale`, the value of each product, refusing one that's too large, and that an import
+  scales each of its triangles.
+- That `--scale 1` saves the same bytes as no scale.
 - Reading an OBJ or a list: its numbers, indexes, names and refusals, and which material a face gets.
 - That a face's triangles cover it exactly, with none turned over, and are a fan if they can be. That's
   tried on every small outline and on generated ones, and by test/obj.py on bent ones of every size.
