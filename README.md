@@ -129,7 +129,7 @@ save is still checked.
 
 **Only tested.**
 - Reading `--scale`, the value of each product, refusing one that's too large, and that an import
-  scales each of its triangles.
+  scales each of its triangles. test/obj.py compares a million scaled triangles with its own.
 - That `--scale 1` saves the same bytes as no scale.
 - Reading an OBJ or a list: its numbers, indexes, names and refusals, and which material a face gets.
 - That a face's triangles cover it exactly, with none turned over, and are a fan if they can be. That's

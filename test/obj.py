@@ -48,6 +48,20 @@ assert run("export", "million", "million.obj") == b"1,002,528 triangles\n"
 run("import", "million.obj", "back")
 run("compare", "million", "back")
 
+# Scaling it gives the mirror image that Python's own arithmetic does, with each face's corners reversed.
+factors = [0.01, -2.54, 1e-3]
+with open("mirrored.obj", "w") as obj:
+    for line in open("million.obj"):
+        keyword, *words = line.split()
+        if keyword == "v":
+            words = map(repr, rounded([number * factor for number, factor in zip(rounded(words), factors)]))
+        elif keyword == "f":
+            words.reverse()
+        obj.write(f"{keyword} {' '.join(words)}\n")
+run("import", "mirrored.obj", "by_hand")
+run("import", "million.obj", "scaled", "--scale", ",".join(map(repr, factors)))
+run("compare", "scaled", "by_hand")
+
 
 def cut(outlines):
     """Imports the faces, and returns each one's triangles as places among its corners."""
