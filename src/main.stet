@@ -131,6 +131,9 @@ data Import {
 }
 
 fn Import.files(self) -> Conversion {
+  // The claims about what's saved rely on this.
+  claim identical((result.input, result.out, result.materials), (@input, @out, @materials))
+
   Conversion { input: @input, out: @out, materials: @materials }
 }
 
