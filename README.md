@@ -80,10 +80,16 @@ An import reads the lines (importing), looks at each face in exact arithmetic (v
 writer.
 
 ## What's sure
+Here, two corners are the same if their positions and their texture coordinates have the same bits. A
+triangle is *visible* if its three corners all differ, even if it has no area. Its *facing* is the
+order of its corners.
+
 **Checked on every save.** Before strips are saved, the old reader has to recover the model's visible
 triangles from them, each as many times as the model has it, with the same facing, material, positions
 and texture coordinates. The file also has to be no larger than the old writer's for that model.
 Before an OBJ is saved, importing it with the same list has to give back those same triangles.
+An import's check starts from the triangles that were read, cut and scaled, so it can't catch a mistake
+in those steps.
 
 **Proved of the new writer,** for every model (the claims of `write`, in src/writer.stet).
 - Its file keeps to FORMAT.md, so no chunk has too many corners and no strip names a missing one.
@@ -101,31 +107,36 @@ save is still checked.
 
 **Proved of the commands.**
 - No file is saved unless those bytes passed the check above, and only at the path that was asked for.
-  `repack` checks them against what the old reader recovered from its input. `generate` checks them
-  against the triangles that it made for that shape and detail. `import` checks them against the
-  triangles that it read from its input, and `export` against what the old reader recovered from its
-  input, each with the list that was named, and `import` with the scale that was named.
+- The check is against the model that was asked for.
+  - For `generate`, that's the triangles that it made for that shape and detail.
+  - For `repack` and `export`, it's what the old reader recovered from the input. `export`'s check
+    uses the list that was named.
+  - For `import`, it's the triangles that it read from the input, with the list and scale that were named.
 - If `generate`, `repack`, `import` or `export` succeeds, it has saved a file. `repack`'s is smaller
   than its input, or the same bytes.
 - `import` and `export` only save once the system has said that the output is a different file from
   the input and the list.
-- The check only rejects a file for a reason that's true, going by what the C code or the OBJ reader
-  returned.
+- If the check calls a file too large, unreadable or different from the model, that's true, going by
+  what the C code or the OBJ reader returned.
 - The comparison calls two models the same exactly when they have the same visible triangles, in any
   order and starting at any corner. `compare` only says that two files are the same, or differ, if
   that's the comparison's answer for what the old reader recovered from them.
 
 **Proved of OBJ files and lists.**
-- Looking up a name gives a number exactly when the name is that number's digits, or the list has it
-  for that number. No two materials in a list share a name.
+- Looking up a material's name never guesses. Digits from 0 to 65,535 give that number, a listed name
+  gives the list's number, and any other name gives none. No two materials in a list share a name.
 - A face of n corners is cut into n − 2 triangles.
 - The OBJ writer refuses a model exactly when a visible triangle holds a NaN or an infinity.
 
 **Proved of scaling a triangle.**
-- Its texture coordinates and its material don't change. Each coordinate gets its own axis's factor.
+- Its texture coordinates and its material don't change. Each of x, y and z gets its own factor.
 - Its corners are reversed exactly when one or three factors are negative.
-- It's visible afterward exactly if it was before, or else it's refused. It's only refused if it was
-  visible and two of its corners would become the same.
+- A visible triangle is refused if two of its corners would become the same, and otherwise stays
+  visible. An invisible one stays invisible, and is never refused.
+
+That doesn't mean that it keeps its shape. Rounding can turn a sliver over, or leave a triangle with no
+area. A tiny factor can even shrink one to a point, if its corners' texture coordinates differ. None of
+those is refused.
 
 **Only tested.**
 - Reading `--scale`, the value of each product, refusing one that's too large, and that an import
@@ -134,6 +145,7 @@ save is still checked.
 - Reading an OBJ or a list: its numbers, indexes, names and refusals, and which material a face gets.
 - That a face's triangles cover it exactly, with none turned over, and are a fan if they can be. That's
   tried on every small outline and on generated ones, and by test/obj.py on bent ones of every size.
+  A face that crosses or touches itself is left out, so a hole in a face may be covered over.
 - That an export passes its check, shares its positions and texture pairs, and keeps each material's
   faces together. test/obj.py reads it with a reader of its own, but no modeling tool has opened one.
 - All of the C code. The reader is compared with src/reading.stet on generated and damaged files, and
@@ -146,3 +158,4 @@ save is still checked.
 - That a model that's saved to standard output has nothing printed after it.
 - That a crash or a failing disk leaves either the old file or the new one.
 - That two runs on one file act as if one ran after the other, unless one says that the file is busy.
+  That's known to fail for `repack /dev/stdin m < m`, which can lose a newer model ([REVIEWS.md](REVIEWS.md)).
