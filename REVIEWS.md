@@ -67,3 +67,74 @@ Saved models were judged by a separate reader, and numbers by exact arithmetic.
 - Awkward models of a million triangles, such as one comb or spiral, one shared edge, or 65,536
   materials. None took over 7 seconds. Also a 4.4 GB OBJ that's mostly comments, and 18 million
   triangles out (33 s) and back in (37 s).
+
+## 2027-01-09, at e4d8c9d
+A second review of the same code, which looked where the first didn't. It found two bugs: one is rare,
+and the other is in a message. The first review's bug hasn't been fixed.
+
+### Bug: `repack m m` can lose a newer model when three or more runs overlap
+
+    strips generate globe old --detail 30 --old-writer
+    for try in $(seq 5000); do
+      cp old m
+      for i in 1 2 3 4 5 6 7 8; do strips repack m m & done > /dev/null
+      strips generate fan m --detail 3 > /dev/null; code=$?; wait
+      [ $code = 0 ] && strips count m
+    done | sort | uniq -c
+
+- **Right answer:** `18 triangles` whenever `generate` succeeded, since no repack changes a model's
+  triangles. NOTES.md says that a repack in place starts again if its file changes, "so the newer model
+  isn't lost". Its exception is for other programs, and these are all runs of `strips`.
+- **What it did:** `1,800 triangles` in 3 of the 3,498 tries where `generate` succeeded. The fan was
+  saved, and then replaced by the older globe, with no warning. In a similar loop it happened with three
+  repacks too, and every run exited with 0. It never did with one repack, in 5,600 tries.
+
+Pausing one repack as it starts lost the fan in four tries of four. All three runs exit with 0, and the
+count is `980,000 triangles`. The fan has to be saved after the pause ends, and before that repack does.
+
+    strips generate terrain m --detail 700 --old-writer
+    strace -o /dev/null -P m -e inject=newfstatat:delay_enter=5s:when=2 strips repack m m &
+    sleep 0.2; strips repack m m &
+    sleep 5.3; strips generate fan m --detail 3
+    wait; strips count m
+
+### Bug: a refusal doesn't name unlisted materials whose names aren't UTF-8
+These are дерево and металл (wood and metal), as a tool that uses Windows-1251 writes them.
+
+    printf 'usemtl \344\345\360\345\342\356\nusemtl \354\345\362\340\353\353\n' > a.obj
+    strips import a.obj out
+
+- **Right answer:** a refusal from which each name can be told, by its own bytes or by escapes such as
+  `\xe4`. NOTES.md says that names "needn't be UTF-8", and that a refusal "names all of its unlisted
+  materials". With those two names in a list, the file imports.
+- **What it did:** it exited with 2, and said `A --materials list has to name "������", "������"`. Each
+  byte was printed as U+FFFD, so the two names are the same, and neither can be read on any terminal.
+  Shift-JIS names are lost too, and Latin-1's `café` and `cafè` are both `"caf�"`.
+
+### For the owner to decide
+No rule clearly forbids these, but each can destroy a file, with exit 0. The likeliest comes first.
+
+1. **Should `import` replace another OBJ?** In a folder with just two, `strips import *.obj` replaces the
+   second with a strip model of the first. NOTES.md says that the output replaces any file of that name.
+2. **Should a second `--materials` be refused?** With `--materials show --materials shot`, the first list
+   is ignored, so a name that's in both gets the second's number. Rule 10 doesn't protect the ignored
+   list either: `strips import a.obj show --materials show --materials shot` replaces `show`.
+3. **Should /dev/fd/3 be appended to, as /dev/stdout is?** `strips export m /dev/stdout >> all` keeps what
+   `all` held, and so does /dev/stderr. `strips export m /dev/fd/3 3>> all` erases it.
+
+### What was tried
+Saved models were again judged by a separate reader.
+- About 25,000 rounds of two to nine real runs on one file, runs paused as they start and as they save,
+  a file under `flock`, and four signals at twelve moments of a repack in place.
+- 160 mazes as single faces of up to 38,000 corners, tilted, bent or with repeated corners. Each was
+  covered exactly, with no triangle turned over.
+- Ribbons, loops and fans on both sides of the limits on a strip's length and a chunk's corners, with the
+  old writer's size for each.
+- `compare` and `count` on 4,000 pairs of nearly equal models, and `count` on 72 million triangles (24 s).
+- That five of the generated shapes face outward or up, that the globe and the ring are closed, and
+  README.md's sizes at a million triangles.
+- Odd, repeated and empty options, 70,000 unlisted names, and corners chosen to collide in a hash table.
+- Sockets, non-blocking pipes and closed streams. Hard, dangling and looping links, long and non-UTF-8
+  file names, limits on file size and open files, and a missing strips.foreign.
+
+Everything ran as root on a disk with room, so file permissions and a disk that fills weren't tried.
