@@ -518,3 +518,23 @@ test "the help shows the scale" with scenarios {
     expect run_command("import --help").stdout.contains("--scale FACTORS")
   })
 }
+
+const chair_obj = "v 0 0 0\nv 2 0 0\nv 2 2 0\nv 0 2 0\nf 1 2 3 4\n"
+const table_obj = "v 0 0 0\nv 1 0 0\nv 0 1 0\nf 1 2 3\n"
+
+test "converting `*.obj` or `*.strp` doesn't destroy the second file" with scenarios {
+  with_tool(() => {
+    write_file("chair.obj", chair_obj)
+    write_file("table.obj", table_obj)
+    expect run_command("import chair.obj table.obj")
+      == refused("table.obj: it isn't a strip model, so importing won't replace it")
+    expect run_command("import table.obj table.strp")
+      == CommandResult { stdout: "1 triangle in 86 bytes, 100.0% of the old writer's 86\n" }
+
+    write_file("wall.strp", separate_quad())
+    expect run_command("export table.strp wall.strp")
+      == refused("wall.strp: it's a strip model, so exporting won't replace it")
+    expect read_file_bytes("wall.strp") == separate_quad()
+    expect run_command("import chair.obj wall.strp") == CommandResult { stdout: quad_summary }
+  })
+}
