@@ -538,3 +538,52 @@ test "converting `*.obj` or `*.strp` doesn't destroy the second file" with scena
     expect run_command("import chair.obj wall.strp") == CommandResult { stdout: quad_summary }
   })
 }
+
+test "what a command may replace goes by the file's contents alone" (rest: List<u8>)
+    with scenarios {
+  command = each("import square.obj", "export quad", "repack quad", "generate fan --detail 3")
+  start = each<Text>("", "STR", "STRP", "strp", " STRP", table_obj)
+  contents = concat([start, rest])
+  is_model = contents.starts_with("STRP")
+  may_go = match command {
+    "import square.obj" => is_model or contents.is_empty()
+    "export quad" => not is_model
+    else => true
+  }
+
+  with_tool(() => {
+    write_file("square.obj", chair_obj)
+    write_file("quad", separate_quad())
+    expect run_command("{command} fresh").exit_code == 0
+    file_details.make_symlink("linked", "link")
+    for (out, file) in [("a.obj", "a.obj"), ("a.strp", "a.strp"), ("link", "linked")] {
+      write_file(file, contents)
+      result = run_command("{command} {out}")
+      if may_go {
+        expect result.exit_code == 0 and read_file_bytes(file) == read_file_bytes("fresh")
+      } else {
+        expect result.exit_code == 2 and result.stderr.starts_with("strips: {out}: ")
+        expect result.stdout == "" and read_file_bytes(file) == contents
+      }
+    }
+  })
+}
+
+test "only a conversion needs to read the file that it replaces" with scenarios {
+  (command, exit_code) = each<(Text, Int)>(
+    ("import chair.obj", 3),
+    ("export quad", 3),
+    ("repack quad", 0),
+    ("generate fan --detail 3", 0),
+  )
+
+  with_tool(() => {
+    write_file("chair.obj", chair_obj)
+    write_file("quad", separate_quad())
+    write_file("out", "precious")
+    file_details.chmod("out", 0o200)
+    expect run_command("{command} out").exit_code == exit_code
+    file_details.chmod("out", 0o600)
+    expect (read_file("out") == "precious") == (exit_code == 3)
+  })
+}

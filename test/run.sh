@@ -40,3 +40,15 @@ cat one.obj | expect 0 '1 triangle in' import /dev/fd/3 one 3<&0
 expect 2 'converting would destroy it' import /dev/stdin one.obj < one.obj
 if "$PROGRAM" import one.obj /dev/stdout >> one.obj 2> printed; then exit 1; fi
 cmp one.obj kept.obj
+
+# Any other descriptor's file would be erased, and so would one that's named, even if a stream goes there too.
+cp one model
+expect 2 "importing won't replace it" import one.obj /dev/fd/3 3>> kept.obj
+expect 2 "exporting won't replace it" export one /dev/fd/3 3>> model
+if "$PROGRAM" import one.obj kept.obj >> kept.obj 2> printed; then exit 1; fi
+if "$PROGRAM" export one model >> model 2> printed; then exit 1; fi
+cmp one.obj kept.obj
+cmp one model
+expect 0 '1 triangle in' import one.obj /dev/null
+mkfifo pipe
+expect 3 "it's a pipe" import one.obj pipe

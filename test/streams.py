@@ -24,6 +24,7 @@ outputs = [
     ("/dev/stderr", "2>&1"),
     ("/dev/stderr", "2>&1 > /dev/null"),
     ("/dev/fd/3", "3>&1"),
+    ("/dev/fd/3", "3>&1 2>&1 > /dev/null"),
 ]
 
 
@@ -41,10 +42,23 @@ def through_file(arguments):
     return Path("redirected").read_bytes()
 
 
+def after_other_contents(arguments):
+    """A stream is added to, so it doesn't matter that its file is one which the command wouldn't replace."""
+    earlier = b"STRP" if arguments.startswith("export") else b"v 0 0 0\n"
+    Path("redirected").write_bytes(earlier)
+    with open("redirected", "ab") as file:
+        run(arguments, file)
+    both = Path("redirected").read_bytes()
+    assert both.startswith(earlier), arguments
+    return both[len(earlier):]
+
+
 run("generate terrain old --detail 50 --old-writer")
 Path("square.obj").write_text("v 0 0 0\nv 1 0 0\nv 1 1 0\nv 0 1 0\nf 1 2 3 4\n")
 wrong = []
-for command, (out, redirections), receive in itertools.product(commands, outputs, [through_pipe, through_file]):
+receivers = [through_pipe, through_file, after_other_contents]
+for command, (out, redirections), receive in itertools.product(commands, outputs, receivers):
+    Path("plain").unlink(missing_ok=True)
     assert (b" triangles\n" if command.startswith("export") else b" triangles in ") in run(command.format("plain"))
     arguments = f"{command.format(out)} {redirections}"
     if receive(arguments) != Path("plain").read_bytes():
