@@ -17,6 +17,7 @@
 10. Importing or exporting never replaces its own input or list, by any name.
 11. `--scale 1` saves the same bytes as leaving the option out.
 12. Scaling changes no texture coordinate.
+13. `import` never replaces an artist's OBJ, and `export` never replaces a model.
 
 ## Other rules
 - The farm's format is the one in FORMAT.md.
@@ -27,7 +28,7 @@
 - Two corners are the same only if all five of their numbers have the same bits. So 0 and -0 differ, and a NaN is kept as it is.
 - `repack` saves its input unchanged if it can't make it smaller. The old writer's size that it prints is for the recovered triangles, and may differ from the input's.
 - A damaged file is refused whole, with the place of the first damage.
-- The output replaces any file of that name, and may be `repack`'s own input. If that changes during the repack, the repack starts again, so the newer model isn't lost.
+- The output of `generate` or `repack` replaces any file of that name, and may be `repack`'s own input. If that changes during the repack, the repack starts again, so the newer model isn't lost.
 - A run that saves to a file just as a repack in place is saving it exits with 3, and says that the file is busy. Other programs aren't held off, so what one writes in that last instant can still be lost.
 - Standard output and other devices are written directly, so only there can a failed run leave part of a model. A named pipe is refused.
 - `--detail` is at least 3. Its upper limit of a million is far beyond what memory holds.
@@ -40,6 +41,7 @@
 - Any line may be indented, and a byte order mark at the start of a file is skipped.
 - Names are compared byte for byte, and needn't be UTF-8. A `usemtl` needs a name, and one that the list lacks is refused even if no face uses it.
 - The refusal of an OBJ names all of its unlisted materials, even if its first bad line is about something else. A line with a stray CR names none.
+- What the output holds is looked at last, so a bad list or input is reported first. A file behind a descriptor such as /dev/fd/3 counts like any other, unless standard output or standard error goes there.
 - The list is read before the input, and a bad one is refused even if no name in it is needed.
 - An export has only the positions and texture pairs of visible triangles, and no normals or `mtllib`. Material 0 gets a `usemtl` like any other, and an empty model gives an empty file.
 

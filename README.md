@@ -65,6 +65,11 @@ visible triangles hold a NaN or an infinity.
 
 Lines end in LF or CRLF. In an OBJ or a list, a line with any other CR is bad, even if it's a comment.
 
+`import` replaces an existing file only if it's empty or begins with `STRP`, and `export` never
+replaces one that begins with `STRP`, whatever its name. If it can't be read, they exit with 3.
+Standard output and other devices aren't looked at. The file is looked at just before the save, so
+what another run saves there in that last instant can still be replaced.
+
 Both commands refuse an output that's the input or the list, by any name. A refusal exits with 2,
 leaves the output as it was, and names the first bad line of an OBJ or a list. A million triangles
 take 2 to 5 seconds either way, or about 13 if they're all one spiky face.
@@ -116,6 +121,8 @@ save is still checked.
   than its input, or the same bytes.
 - `import` and `export` only save once the system has said that the output is a different file from
   the input and the list.
+- `import` only saves once a look at the output has found `STRP` or nothing, and `export` once it has
+  found anything but `STRP`. The look itself, which leaves out streams and devices, is only tested.
 - If the check calls a file too large, unreadable or different from the model, that's true, going by
   what the C code or the OBJ reader returned.
 - The comparison calls two models the same exactly when they have the same visible triangles, in any

@@ -5,6 +5,8 @@ part proofs/format
 import ./model { Corner, Material, Triangle, max_corners }
 import ./reading { drawn_triangles, read_file }
 
+pub const magic = "STRP"  // Every file begins with this.
+
 pub const max_strip_length = 65_535
 
 pub const header_bytes = 8  // A file and a chunk each have a header of this size.
@@ -37,7 +39,7 @@ pub fn encode(chunks: [Chunk]) -> List<u8> {
   claim if chunks.all(has_its_corners) { read_file(result) == chunks.flat_map(chunk_triangles) }
   claim result.size == 8 + chunks.sum(chunk_size)
 
-  var file = copy "STRP".bytes
+  var file = copy magic.bytes
   file.put_le32(stored_count(chunks.size))
   for chunk in chunks { put_chunk(edit file, chunk) }
 

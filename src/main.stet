@@ -7,10 +7,12 @@ import system
 import ./approval
 import ./comparison
 import ./exporting
+import ./format { magic }
 import ./importing
 import ./legacy { Legacy }
 import ./materials { MaterialList }
 import ./model { Triangle, max_corners }
+import ./outputs
 import ./scaling { Scale, unscaled }
 import ./shapes
 import ./writer
@@ -23,7 +25,7 @@ claim never uses files except [files.read, io.save, Snapshot.replace_if_unchange
 spec fn may_save(path: Path, bytes: [u8]) -> Bool {
   any cli.read<Command>(_, _, _, _, _) returned command {
     if command is :export(options) {
-      is_safe_output(options, path) and was_exported(options, bytes)
+      is_safe_output(options, path) and held_no_model(path) and was_exported(options, bytes)
     } else {
       any approval.approve(model, file) returned _ {
         file == bytes and asks_to_save(command, model, path)
@@ -36,7 +38,9 @@ spec fn asks_to_save(command: Command, model: [Triangle], path: Path) -> Bool {
   match command {
     :generate(options) => path == options.out.path() and was_generated(options, model)
     :repack(input, out) => path == out.path() and was_recovered(input, model)
-    :import(options) => is_safe_output(options.files(), path) and was_imported(options, model)
+    :import(options) => is_safe_output(options.files(), path)
+      and held_model_or_nothing(path)
+      and was_imported(options, model)
     :count(_) | :compare(_, _) | :export(_) => false
   }
 }
@@ -50,6 +54,18 @@ spec fn is_safe_output(options: Conversion, path: Path) -> Bool {
 
 spec fn is_other_file(path: Path, original: cli.File) -> Bool {
   any io.is_same_file(first, second) returned false { first == path and second == original.path() }
+}
+
+spec fn held_model_or_nothing(path: Path) -> Bool {
+  any outputs.beginning(out, size) returned start {
+    out == path and size == 4 and (start.is_empty() or start == "STRP".bytes)
+  }
+}
+
+spec fn held_no_model(path: Path) -> Bool {
+  any outputs.beginning(out, size) returned start {
+    out == path and size == 4 and start != "STRP".bytes
+  }
 }
 
 // Whether these are the triangles of the chosen shape, in any order.
@@ -268,10 +284,25 @@ fn protect(original: cli.File, out: Path) {
   }
 }
 
-fn save_conversion(options: Conversion, bytes: [u8], summary: Str) {
+type Direction = importing | exporting
+
+// A slip such as `import *.obj` names another original as the output.
+fn protect_contents(out: cli.File, direction: Direction) {
+  start = outputs.beginning(out.path(), magic.size) catch e { fail save_failure(e) }
+  is_model = start == magic.bytes
+  match direction {
+    :importing if not is_model and not start.is_empty() =>
+      fail refusal(out, "it isn't a strip model, so importing won't replace it")
+    :exporting if is_model => fail refusal(out, "it's a strip model, so exporting won't replace it")
+    else => {}
+  }
+}
+
+fn save_conversion(options: Conversion, direction: Direction, bytes: [u8], summary: Str) {
   out = options.out.path()
   protect(options.input, out)
   if options.materials is some(list) { protect(list, out) }
+  protect_contents(options.out, direction)
   io.save(out, bytes) catch e { fail save_failure(e) }
   print_summary(out, summary)
 }
@@ -284,7 +315,7 @@ fn load_obj(file: cli.File, list: MaterialList, scale: Scale) -> List<Triangle> 
 fn import_obj(options: Import) {
   model = load_obj(options.input, load_list(options.materials), options.scale)
   bytes = writer.write(model, max_corners)
-  save_conversion(options.files(), bytes, check(model, bytes))
+  save_conversion(options.files(), :importing, bytes, check(model, bytes))
 }
 
 fn export_obj(options: Conversion) {
@@ -292,7 +323,7 @@ fn export_obj(options: Conversion) {
   model = recover(options.input, load(options.input))
   bytes = exporting.write(model, list) catch e { fail refusal(options.input, "{e}") }
   approval.approve_export(model, bytes, list) catch e { fail check_failure(e) }
-  save_conversion(options, bytes, visible_count(model))
+  save_conversion(options, :exporting, bytes, visible_count(model))
 }
 
 spec fn were_compared(first_file: cli.File, second_file: cli.File, are_same: Bool) -> Bool {

@@ -317,8 +317,10 @@ test "an output that's the input or the list is refused, by any name" with scena
 test "whatever fails, a conversion leaves the old output or the new one" with scenarios {
   with_tool(() => {
     write_originals()
-    write_file("out", "precious")
-    check_all_or_nothing("{each("import square.obj", "export quad")} out --materials show.txt")
+    (command, older) =
+      each<(Text, Text)>(("import square.obj", "STRP"), ("export quad", "precious"))
+    write_file("out", older)
+    check_all_or_nothing("{command} out --materials show.txt")
   })
 }
 
