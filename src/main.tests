@@ -589,3 +589,14 @@ test "only a conversion needs to read the file that it replaces" with scenarios 
     expect (read_file("out") == "precious") == (exit_code == 3)
   })
 }
+
+test "a second list doesn't silently win" with scenarios {
+  with_tool(() => {
+    write_file("hand.obj", "v 0 0 0\nv 1 0 0\nv 0 1 0\nusemtl skin\nf 1 2 3\n")
+    write_file("show", "3 skin\n")
+    write_file("shot", "9 skin\n")
+    result = run_command("import hand.obj hand.strp --materials show --materials shot")
+    expect result.exit_code == 2 and result.stdout == "" and result.stderr.contains("--materials")
+    expect read_file_bytes("hand.strp") is none
+  })
+}
