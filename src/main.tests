@@ -600,3 +600,38 @@ test "a second list doesn't silently win" with scenarios {
     expect read_file_bytes("hand.strp") is none
   })
 }
+
+type ListOption = show | shot | joined_to_its_name | missing | out
+
+test "a conversion takes one list at most, wherever they're named" (lists: List<ListOption>)
+    with scenarios {
+  options = lists.first_items(4).map(list => match list {
+    :joined_to_its_name => "--materials=show"
+    else => "--materials {list.name}"
+  })
+
+  (command, input) = each<(Text, Text)>(("import", "chair.obj"), ("export", "quad"))
+  early = each(0..=options.size)
+  words = [command] + options[..early] + [input, "out"] + options[early..]
+  with_tool(() => {
+    write_file("chair.obj", chair_obj)
+    write_file("quad", separate_quad())
+    write_file("show", "3 skin\n")
+    write_file("shot", "9 skin\n")
+    write_file("out", "")
+    result = run_command(words.join(" "))
+    is_refused = lists.size > 1 or lists is [:missing | :out]
+    expect result.exit_code == if is_refused { 2 } else { 0 }
+    expect result.stderr.contains("--materials") == (lists.size > 1)
+    expect (read_file("out") == "") == is_refused
+  })
+}
+
+test "of two scales, the last counts" with scenarios {
+  with_tool(() => {
+    write_file("chair.obj", chair_obj)
+    expect run_command("import chair.obj a --scale 5 --scale 2").exit_code == 0
+    expect run_command("import chair.obj b --scale 2").exit_code == 0
+    expect read_file_bytes("a") == read_file_bytes("b")
+  })
+}
