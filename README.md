@@ -48,6 +48,7 @@ way. One that crosses or touches itself in that view, or has no area, may stay a
 A material's name is the rest of its `usemtl` line. Digits alone are the farm's number, from 0 to
 65,535, and any other name has to be in the list. Faces before any `usemtl` have material 0. The list
 may have blank and `#` lines, but can't repeat a number or a name, or have a name of digits alone.
+A second `--materials` is refused, even if it names the same list.
 
 `import --scale 0.01` multiplies every position by 0.01, and `--scale 1,2.5,1` gives x, y and z a
 factor each. A factor is written like a number in an OBJ, and has to be finite and not zero. Texture

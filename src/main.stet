@@ -369,8 +369,19 @@ fn run(command: Command) {
   }
 }
 
+// `cli.read` keeps the last of a repeated option, and its help would call a List repeatable.
+fn has_second_list() -> Bool {
+  words = Env.args()
+  end_of_options = words.find_where(word => word == "--") else words.size
+  words[..end_of_options].count(word => word.cut('=').0 == "--materials") > 1
+}
+
 fn main() -> u8 {
   command = cli.read<Command>("strips") catch e { return cli.report(e) }
+  if has_second_list() {
+    return cli.report(cli.invalid("strips", "--materials can only be given once"))
+  }
+
   run(command) catch failure {
     return io.report(failure.exit_code, "strips: {system.unquoted_line(failure.message)}")
   }

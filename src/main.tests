@@ -627,6 +627,14 @@ test "a conversion takes one list at most, wherever they're named" (lists: List<
   })
 }
 
+test "a file that's named like the option isn't a second list" with scenarios {
+  with_tool(() => {
+    write_originals()
+    expect run_command("import --materials show.txt -- square.obj --materials")
+      == CommandResult { stdout: quad_summary }
+  })
+}
+
 test "of two scales, the last counts" with scenarios {
   with_tool(() => {
     write_file("chair.obj", chair_obj)
