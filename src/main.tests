@@ -643,3 +643,20 @@ test "of two scales, the last counts" with scenarios {
     expect read_file_bytes("a") == read_file_bytes("b")
   })
 }
+
+test "a refusal's names can be told apart, even if they aren't UTF-8" with scenarios {
+  with_tool(() => {
+    write_file("sign.obj", concat([
+      "usemtl caf",
+      [0xe9],
+      "\nusemtl caf",
+      [0xe8],
+      "\nusemtl café\nusemtl ",
+      `caf\xe9`,
+    ]))
+    expect run_command("import sign.obj sign.strp") == refused(
+      "sign.obj: line 1: that material has no number. A --materials list has to name "
+        + `"caf\xe9", "caf\xe8", "café", "caf\\xe9"`
+    )
+  })
+}
