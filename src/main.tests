@@ -660,3 +660,50 @@ test "a refusal's names can be told apart, even if they aren't UTF-8" with scena
     )
   })
 }
+
+// Pieces of names: text, text that looks like an escape, controls, and bytes that aren't UTF-8.
+table NamePiece  | bytes: List<u8> {
+  letter         | ['a']
+  backslash      | ['\\']
+  like_an_escape | ['x', 'e', '9']
+  accented       | [0xc3, 0xa9]
+  emoji          | [0xf0, 0x9f, 0x8e, 0xac]
+  replacement    | [0xef, 0xbf, 0xbd]
+  escape         | [0x1b]
+  next_line      | [0xc2, 0x85]
+  latin_1        | [0xe9]
+  first_byte     | [0xc3]
+  later_byte     | [0x85]
+  cut_short      | [0xe2, 0x82]
+  overlong       | [0xc0, 0xaf]
+  surrogate      | [0xed, 0xa0, 0x80]
+}
+
+// Reads a name back from a message, as its reader would.
+fn unescaped(shown: [u8]) -> List<u8> {
+  match shown {
+    [] => []
+    ['\\', '\\', ..] => concat(["\\", unescaped(shown[2..])])
+    ['\\', 'x', _, _, ..] => concat([
+      [u8(shown[2..4].parse_digits(16) else panic("that isn't hex"))],
+      unescaped(shown[4..]),
+    ])
+    ['\\', ..] => panic("a backslash stands alone")
+    else => concat([shown[..1], unescaped(shown[1..])])
+  }
+}
+
+test "any unlisted name can be read back from its refusal" (pieces: List<NamePiece>)
+    with scenarios {
+  name = concat(["m", pieces.flat_map(piece => piece.bytes)])
+  with_tool(() => {
+    write_file("a.obj", concat(["usemtl ", name]))
+    [_, shown, "\n"] = run_command("import a.obj a").stderr.split('"').list() else panic("no name")
+    expect unescaped(shown) == name
+
+    // Nothing is escaped that can be printed.
+    for piece in [NamePiece.letter, :accented, :emoji, :replacement] {
+      if name.contains(piece.bytes) { expect shown.bytes.contains(piece.bytes) }
+    }
+  })
+}
