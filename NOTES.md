@@ -41,6 +41,7 @@
 - Any line may be indented, and a byte order mark at the start of a file is skipped.
 - Names are compared byte for byte, and needn't be UTF-8. A `usemtl` needs a name, and one that the list lacks is refused even if no face uses it.
 - The refusal of an OBJ names all of its unlisted materials, even if its first bad line is about something else. A line with a stray CR names none.
+- In those names, a byte that isn't part of valid UTF-8 is shown as in `\xe9`, as are the bytes of a character that's unsafe to print. A name's own backslashes are doubled, and its quotes are left as they are.
 - What the output holds is looked at last, so a bad list or input is reported first. A file behind a descriptor such as /dev/fd/3 counts like any other, unless standard output or standard error goes there.
 - The list is read before the input, and a bad one is refused even if no name in it is needed.
 - An export has only the positions and texture pairs of visible triangles, and no normals or `mtllib`. Material 0 gets a `usemtl` like any other, and an empty model gives an empty file.

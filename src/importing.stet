@@ -30,9 +30,25 @@ pub Refusal is Shown {
   fn text(self) -> Text {
     first = "line {@line_number}: {@problem.message}"
     if @unlisted.is_empty() { return first }
-    names = @unlisted.map(name => "\"{name.utf8_lossy()}\"").join(", ")
+    names = @unlisted.map(name => "\"{escaped(name)}\"").join(", ")
     "{first}. A --materials list has to name {names}"
   }
+}
+
+// Shows a byte that isn't part of valid UTF-8 as in \xe9, and doubles the name's own backslashes.
+fn escaped(name: [u8]) -> Text {
+  var text = "", at = 0
+  while at < name.size {
+    if name.decode_char(at) is some((char, size)) {
+      if char == '\\' { text.add("\\\\") } else { text.push_char(char) }
+      at += size
+    } else {
+      text.add("\\x{name[at].hex(2)}")
+      at += 1
+    }
+  }
+
+  text
 }
 
 // What the lines so far have said. Positions are kept unscaled, since faces are cut from those.
