@@ -707,3 +707,23 @@ test "any unlisted name can be read back from its refusal" (pieces: List<NamePie
     }
   })
 }
+
+const wall_positions = "v 0 0 0\nv 4 0 0\nv 4 4 0\nv 0 4 0\nv 1 1 0\nv 1 3 0\nv 3 3 0\nv 3 1 0\n"
+
+// Twice the area of a triangle that's seen from +z, which is negative if it faces away.
+fn twice_area(triangle: Triangle) -> F32 {
+  [(ax, ay), (bx, by), (cx, cy)] = [triangle.a, triangle.b, triangle.c].map(
+    c => (F32.from_bits(c.x), F32.from_bits(c.y))
+  ) else panic("a triangle has three corners")
+  (bx - ax) * (cy - ay) - (by - ay) * (cx - ax)
+}
+
+test "a wall's window stays open" with scenarios {
+  with_tool(() => {
+    write_file("wall.obj", "{wall_positions}f 1 2 3 4 1 5 6 7 8 5\n")
+    expect run_command("import wall.obj wall.strp").stdout.starts_with("8 triangles in ")
+    expect run_command("count wall.strp") == CommandResult { stdout: "8 triangles\n" }
+    areas = saved_model("wall.strp").map(twice_area)
+    expect areas.all(area => area > 0.0) and areas.sum() == 2.0 * (16.0 - 4.0)
+  })
+}
