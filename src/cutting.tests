@@ -141,3 +141,89 @@ test "any simple outline is cut well, as it grows" (seed: Int, pose: Pose) {
     check_cut(spots, pose)
   }
 }
+
+// `has_outline` tells one visit to a corner from another. So if it holds and no triangle is turned
+// over, the holes are open, and each visit's triangles are on its own side of the join.
+fn check_holes(spots: [Spot], pose: Pose) {
+  pieces = cut(posed(spots, pose))
+  expect pieces.size == spots.size - 2 and has_outline(spots.size, pieces)
+  expect areas(spots, pieces).all(area => area > 0)
+}
+
+// Goes from this corner to the hole's first, round the hole, and back.
+fn with_hole(spots: [Spot], at: Size, hole: [Spot]) -> List<Spot> {
+  spots[..=at] + hole + [hole[0]] + spots[at..]
+}
+
+// Whether a step from this visit toward p goes into the face, which is on the left of its edges.
+fn leads_inside(spots: [Spot], at: Size, p: Spot) -> Bool {
+  (a, b, c) = (spots[(at + spots.size - 1) % spots.size], spots[at], spots[(at + 1) % spots.size])
+  sides = [twice_area(a, b, p) > 0, twice_area(b, c, p) > 0]
+  if twice_area(a, b, c) > 0 { sides == [true, true] } else { sides.has(true) }
+}
+
+// Whether a counterclockwise outline only meets itself at corners, and doesn't cross itself there.
+fn is_untangled(spots: [Spot]) -> Bool {
+  n = spots.size
+  for i in 0..n {
+    (a, b) = (spots[i], spots[(i + 1) % n])
+    for j, p in spots {
+      if p != a and p != b and is_on(p, a, b) { return false }
+      if do_cross(a, b, p, spots[(j + 1) % n]) { return false }
+      if p == a and leads_inside(spots, j, b) { return false }
+      if p == b and leads_inside(spots, j, a) { return false }
+    }
+  }
+
+  fan_of(n).sum(p => twice_area(spots[p[0]], spots[p[1]], spots[p[2]])) > 0
+}
+
+const wall: List<Spot> = [(0, 0), (4, 0), (4, 4), (0, 4)]
+const window: List<Spot> = [(1, 1), (1, 3), (3, 3), (3, 1)]
+
+test "a window stays open, wherever its wall starts or is joined, from either side" {
+  pose = each(Pose.all)
+  walls = List
+    .filled_by(16, join => with_hole(wall, join / 4, started_at(window, join % 4)))
+    .filter(spots => is_untangled(spots))
+  expect walls.size == 12
+  for spots in walls {
+    for first in 0..spots.size {
+      check_holes(started_at(spots, first), pose)
+      check_holes(started_at(spots, first).reversed(), pose)
+    }
+  }
+}
+
+fn near(spot: Spot, reach: Int, edit rng: random.Rng) -> Spot {
+  (spot.0 + rng.below(2 * reach + 1) - reach, spot.1 + rng.below(2 * reach + 1) - reach)
+}
+
+// A hole is joined to any corner that can see it, so joins often share a corner or line up.
+test "any face's holes stay open, as it grows" (seed: Int, pose: Pose) {
+  var rng = random.new(seed), spots: List<Spot> = [(0, 0), (9, 0), (9, 9), (0, 9)]
+  for _ in 0..400 {
+    at = rng.below(spots.size)
+    spot = near(spots[at], 4, edit rng)
+    added: List<Spot> = if rng.below(8) == 0 {
+      [spot]
+    } else {
+      [spot, near(spot, 1, edit rng), near(spot, 2, edit rng)]
+    }
+
+    if added.any(new => spots.has(new)) { continue }
+    if added is [a, b, c] and twice_area(a, b, c) >= 0 { continue }
+    grown = if added.size == 1 {
+      started_at(spots, at) + added
+    } else {
+      with_hole(spots, at, added)
+    }
+
+    if not is_untangled(grown) { continue }
+    spots = started_at(grown, rng.below(grown.size))
+    if not is_simple(spots) {
+      check_holes(spots, pose)
+      check_holes(spots.reversed(), pose)
+    }
+  }
+}
