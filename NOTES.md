@@ -18,6 +18,7 @@
 11. `--scale 1` saves the same bytes as leaving the option out.
 12. Scaling changes no texture coordinate.
 13. `import` never replaces an artist's OBJ, and `export` never replaces a model.
+14. A face's holes stay open, and none of its triangles is turned over.
 
 ## Other rules
 - The farm's format is the one in FORMAT.md.

@@ -43,7 +43,13 @@ Each million triangles takes about 2 seconds and 300 MB, with the check.
 `mtllib`, `l` and `p`, and refuses any other keyword. Each number becomes the nearest 32-bit float,
 which has to be finite, and each index has to name an earlier line. A face is fanned from its first
 corner. If that would turn a triangle over, as seen along the face's average normal, it's cut another
-way. One that crosses or touches itself in that view, or has no area, may stay a fan.
+way.
+
+A face may have any number of holes. Each runs the opposite way round, and is joined to the outside or
+to another hole by an edge that's walked once each way, as in `f 1 2 3 4 1 5 6 7 8 5`. The holes stay
+open, and n listed corners become n − 2 triangles. A corner that's visited twice keeps each visit's
+texture coordinates on that visit's side of the join. Any other face that crosses or touches itself in
+that view, or has no area, may stay a fan.
 
 A material's name is the rest of its `usemtl` line. Digits alone are the farm's number, from 0 to
 65,535, and any other name has to be in the list. Faces before any `usemtl` have material 0. The list
@@ -153,7 +159,7 @@ those is refused.
 - Reading an OBJ or a list: its numbers, indexes, names and refusals, and which material a face gets.
 - That a face's triangles cover it exactly, with none turned over, and are a fan if they can be. That's
   tried on every small outline and on generated ones, and by test/obj.py on bent ones of every size.
-  A face that crosses or touches itself is left out, so a hole in a face may be covered over.
+  Faces with holes are among them, but no others that cross or touch themselves.
 - That an export passes its check, shares its positions and texture pairs, and keeps each material's
   faces together. test/obj.py reads it with a reader of its own, but no modeling tool has opened one.
 - All of the C code. The reader is compared with src/reading.stet on generated and damaged files, and

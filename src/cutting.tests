@@ -199,7 +199,8 @@ fn near(spot: Spot, reach: Int, edit rng: random.Rng) -> Spot {
   (spot.0 + rng.below(2 * reach + 1) - reach, spot.1 + rng.below(2 * reach + 1) - reach)
 }
 
-// A hole is joined to any corner that can see it, so joins often share a corner or line up.
+// A hole is joined to any corner that can see it, so joins often share a corner or line up. A
+// corner that's added to a join opens it into a further hole, which touches its neighbors.
 test "any face's holes stay open, as it grows" (seed: Int, pose: Pose) {
   var rng = random.new(seed), spots: List<Spot> = [(0, 0), (9, 0), (9, 9), (0, 9)]
   for _ in 0..400 {

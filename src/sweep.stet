@@ -2,6 +2,9 @@
 //
 // What's still uncut is kept as rings of nodes, which run counterclockwise. At each corner, the
 // sweep cuts off every triangle that the corner makes with its neighbors behind the line.
+//
+// A face reaches a hole by a join, which is an edge that it walks once each way. So it visits the
+// join's ends more than once. Each visit is a corner, and gets the triangles between its own edges.
 
 import ./pile { Pile }
 import ./view { View }
@@ -27,7 +30,7 @@ type Sweep {
 type Tangled {}
 
 // Returns triangles that cover the face exactly, with none turned over. It may return none if the
-// face crosses or touches itself.
+// face crosses or touches itself, other than along a join.
 pub fn cut(seen: View) -> List<Piece>? {
   count = seen.corner_count()
   var sweep = Sweep {
@@ -47,12 +50,29 @@ pub fn cut(seen: View) -> List<Piece>? {
     }
   }
 
-  order.sort_with((first, second) => seen.is_before(first, second))
+  order.sort_with((first, second) => sweep.is_sooner(first, second, seen))
   for corner in order {
     sweep.visit(corner, seen) catch _ { return none }
   }
 
   if sweep.pieces.size == count - 2 and sweep.is_all_cut() { take sweep.pieces } else { none }
+}
+
+// `visit` removes and inserts below the other floors through its place. So the visits to one place
+// go clockwise: they end its floors from the bottom up, and then start new ones from the top down.
+fn Sweep.is_sooner(self, first: Size, second: Size, seen: View) -> Bool {
+  if not seen.is_same_place(first, second) { return seen.is_before(first, second) }
+  (first_end, second_end) = (@far_end(first, seen), @far_end(second, seen))
+  (is_first_behind, is_second_behind) =
+    (seen.is_before(first_end, first), seen.is_before(second_end, second))
+  if is_first_behind != is_second_behind { return is_first_behind }
+  seen.turn(first, first_end, second_end) is :right
+}
+
+// The other end of the floor that this corner ends, or else of the edge that leaves it.
+fn Sweep.far_end(self, corner: Size, seen: View) -> Size {
+  before = @corner_before(corner)
+  if seen.is_before(before, corner) { before } else { @corner_after(corner) }
 }
 
 fn Sweep.visit(edit self, corner: Size, seen: View) {

@@ -3,6 +3,7 @@
 
 What comes out is judged by a second OBJ reader and by exact geometry, which share no code with the program.
 """
+import itertools
 import math
 import os
 import random
@@ -113,6 +114,19 @@ def no_edges_meet(count, turn):
     )
 
 
+def always(count, turn):
+    return True
+
+
+def still_looks_like(spots):
+    """Bending can tangle a face. It hasn't if, from some corner on, every three corners turn as they did."""
+    triples = list(itertools.combinations(range(len(spots)), 3))
+    turns = [(t, area) for t in triples for area in [normal(*((*spots[i], 0) for i in t))[2]] if area]
+    return lambda count, turn: any(
+        all(turn(*((i - first) % count for i in t)) * area > 0 for t, area in turns) for first in range(count)
+    )
+
+
 def spiky(count):
     angles = [2 * math.pi * i / count for i in range(count)]
     return [(r * math.cos(angle), r * math.sin(angle)) for angle in angles for r in [rng.uniform(0.1, 1)]]
@@ -123,7 +137,8 @@ def tilted(spots):
     size, bend, distance = 2.0 ** rng.randrange(-125, 100), rng.choice([0, 0.3]), rng.choice([0, 1, 1e5])
     axes = [[rng.gauss(0, 1) for _ in range(4)] for _ in range(3)]
     first = rng.randrange(len(spots))
-    lifted = [(s, t, rng.uniform(0, bend), distance) for s, t in spots[first:] + spots[:first]]
+    heights = {spot: rng.uniform(0, bend) for spot in spots[first:] + spots[:first]}
+    lifted = [(s, t, heights[s, t], distance) for s, t in spots[first:] + spots[:first]]
     return [rounded([size * sum(a * b for a, b in zip(axis, spot)) for axis in axes]) for spot in lifted]
 
 
@@ -133,6 +148,22 @@ spiral = [(0, 0), (5, 0), (5, 5), (1, 5), (1, 2), (3, 2), (3, 3), (2, 3), (2, 4)
 outlines = [tilted(rng.choice([square, spiral, spiky(rng.randrange(4, 16))])) for _ in range(3000)]
 assert sum(check(outline, triangles, no_edges_meet) for outline, triangles in zip(outlines, cut(outlines))) > 1500
 
+# Walls with two windows: both joined to one corner, and one joined to the other.
+wall = [(0, 0), (9, 0), (9, 9), (0, 9), (0, 0)]
+upper, lower = [(1, 4), (1, 8), (4, 8), (4, 6), (1, 4)], [(5, 1), (6, 4), (8, 4), (8, 1), (5, 1)]
+walls = [wall + upper + [(0, 0)] + lower, wall + upper[:4] + lower + upper[3:]]
+for spots in walls:
+    outlines = [tilted(spots) for _ in range(200)]
+    pairs = zip(outlines, cut(outlines))
+    assert sum(check(outline, triangles, still_looks_like(spots)) for outline, triangles in pairs) > 100
+
+# A sieve, with all of its holes joined to one corner.
+sieve = [(0, 0), (300_000, 0), (300_000, 9), (0, 9)]
+for x in range(4, 120_000, 4):
+    sieve += [(0, 0), (x, 4), (x, 5), (x + 1, 5), (x, 4)]
+sieve = [rounded([x, y, 0]) for x, y in sieve]
+assert check(sieve, next(cut([sieve])), always)
+
 # This would take quadratic time if each triangle were tested against the other corners.
 star = [rounded([x, y, 0]) for x, y in spiky(150_000)]
-assert check(star, next(cut([star])), is_simple=lambda count, turn: True)
+assert check(star, next(cut([star])), always)
