@@ -41,6 +41,13 @@ test "an arrowhead is cut from its notch, and its corners keep their texture coo
     == ["2/8/0 0/0/0 2/7/0", "2/8/0 2/7/0 4/0/0"]
 }
 
+test "a seam is never lost, even along a join that crosses its window" {
+  wall = "v 0 0 0\nv 4 0 0\nv 4 4 0\nv 0 4 0\nv 1 1 0\nv 1 3 0\nv 3 3 0\nv 3 1 0\nvt 7\n"
+  face = each("f 1 2 3 4 1/1 7 8 5 6 7", "f 1 2 3 4 1 7 8 5 6 7/1", "f 1 2 3 4 1/1 5 6 7 8 5")
+  corners = read("{wall}{face}", show()).flat_map(t => [t.a, t.b, t.c])
+  expect Set.of(corners).size == 9
+}
+
 fn number_bits(text: Str) -> u32 { read("v 0 {text} 0\nf 1 1 1", show())[0].a.y }
 
 test number_bits {

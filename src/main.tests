@@ -727,3 +727,12 @@ test "a wall's window stays open" with scenarios {
     expect areas.all(area => area > 0.0) and areas.sum() == 2.0 * (16.0 - 4.0)
   })
 }
+
+test "a window stays open, even if its join crosses it" with scenarios {
+  with_tool(() => {
+    write_file("wall.obj", "{wall_positions}f 1 2 3 4 1 7 8 5 6 7\n")
+    expect run_command("import wall.obj wall.strp").stdout.starts_with("8 triangles in ")
+    areas = saved_model("wall.strp").map(twice_area)
+    expect areas.all(area => area > 0.0) and areas.sum() == 2.0 * (16.0 - 4.0)
+  })
+}
