@@ -51,6 +51,19 @@ fn has_outline(count: Size, pieces: [Piece]) -> Bool {
   balance.all(((from, to), times) => balance.get((to, from)) == times)
 }
 
+// The same, but the visits to one place count as one corner.
+fn has_outline_by_place(spots: [Spot], pieces: [Piece]) -> Bool {
+  var balance = Map<(Spot, Spot), Int>()
+  for piece in pieces {
+    for side in 0..3 {
+      balance.increment((spots[piece[side]], spots[piece[(side + 1) % 3]]))
+    }
+  }
+
+  for at, spot in spots { balance.increment((spots[(at + 1) % spots.size], spot)) }
+  balance.all(((from, to), times) => balance.get((to, from)) == times)
+}
+
 // Ways to stand an outline up in space.
 type Pose = flat | upright | sideways | slanted | far_away
 
@@ -191,6 +204,23 @@ test "a window stays open, wherever its wall starts or is joined, from either si
     for first in 0..spots.size {
       check_holes(started_at(spots, first), pose)
       check_holes(started_at(spots, first).reversed(), pose)
+    }
+  }
+}
+
+// The joins pay no heed to what they cross or touch, so only the triangles' places can be judged.
+test "any face's holes stay open, whatever its joins cross" (seed: Int, pose: Pose) {
+  var rng = random.new(seed), spots: List<Spot> = [(0, 0), (13, 0), (13, 13), (6, 12), (0, 13)]
+  for cell in 0..9 {
+    (x, y) = (cell % 3 * 4, cell / 3 * 4)
+    hole = List.filled_by(3 + rng.below(2), _ => (x + 1 + rng.below(3), y + 1 + rng.below(3)))
+    if not is_simple(hole) or not is_untangled(hole) { continue }
+    grown = with_hole(spots, rng.below(spots.size), hole.reversed())
+    spots = started_at(grown, rng.below(grown.size))
+    for outline in [spots, spots.reversed()] {
+      pieces = cut(posed(outline, pose))
+      expect pieces.size == outline.size - 2 and areas(outline, pieces).all(area => area > 0)
+      expect has_outline_by_place(outline, pieces)
     }
   }
 }
