@@ -1,8 +1,7 @@
 # Notes
 
 ## Open questions about the spec
-- **Should a scale that mirrors a model keep its fronts on the outside?** The ticket doesn't say. One or three negative factors make a mirror image, which would be inside out if its corners kept their order. That would break rules 2 and 8, so each triangle's corners are reversed.
-- **Should a scale that collapses a triangle be refused?** Rounding the products can make two corners of a visible triangle the same, and it would then vanish, against rules 8 and 9. So its `f` line is a bad line, even if the triangle is a sliver or has no area. An ordinary factor such as 0.01 can do that to corners that are one float apart.
+- **What should a face become if a join crosses another edge, and is also a texture seam?** Triangles can't keep to one side of such a join, and cutting across it would merge two visits' texture coordinates, against rule 3. So the face counts as crossing itself, and stays a fan, which covers its holes. It could be refused instead.
 
 ## Rules that must always hold
 1. Every visible triangle of my model comes back from the old reader exactly once, and no other triangle appears.
@@ -50,5 +49,6 @@
 ## Other rules for `import --scale`
 - There's one factor, or three for x, y and z. Each is read as the nearest 64-bit float, which can't be zero and has to be finite, but needn't fit in 32 bits. If the option is repeated, the last one counts.
 - A coordinate is read as a 32-bit float and multiplied in 64 bits, and the product becomes the nearest 32-bit float, with the usual sign if it's zero. A `v` line with a product that rounds to infinity is a bad line, even if no face uses it. Its further numbers aren't scaled.
+- A scale that collapses a triangle is refused even if the triangle is a sliver or has no area. An ordinary factor such as 0.01 can do that to corners that are one float apart.
 - Faces are cut before they're scaled, and aren't cut again if rounding the products bends a sliver over.
 - Corners that scaling makes the same in all five numbers become one, unless they're in one visible triangle. The summary is for the scaled model.

@@ -48,8 +48,9 @@ way.
 A face may have any number of holes. Each runs the opposite way round, and is joined to the outside or
 to another hole by an edge that's walked once each way, as in `f 1 2 3 4 1 5 6 7 8 5`. The holes stay
 open, and n listed corners become n − 2 triangles. A corner that's visited twice keeps each visit's
-texture coordinates on that visit's side of the join. Any other face that crosses or touches itself in
-that view, or has no area, may stay a fan.
+texture coordinates on that visit's side of the join. A join may cross other edges, unless its two sides
+have different texture coordinates. Any other face that crosses or touches itself in that view, or has
+no area, may stay a fan.
 
 A material's name is the rest of its `usemtl` line. Digits alone are the farm's number, from 0 to
 65,535, and any other name has to be in the list. Faces before any `usemtl` have material 0. The list

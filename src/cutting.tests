@@ -1,6 +1,7 @@
 // These tests judge a cut by plain geometry on small whole numbers, and share nothing with the
 // view.
 import random
+import ./model { Position }
 import ./samples { position }
 
 type Spot = (Int, Int)
@@ -67,17 +68,22 @@ fn has_outline_by_place(spots: [Spot], pieces: [Piece]) -> Bool {
 // Ways to stand an outline up in space.
 type Pose = flat | upright | sideways | slanted | far_away
 
-fn posed(spots: [Spot], pose: Pose) -> List<Position> {
-  spots.map(spot => {
-    (s, t) = (F64(spot.0), F64(spot.1))
-    match pose {
-      :flat => position(s, t, 0.0)
-      :upright => position(s, 7.0, t)
-      :sideways => position(-7.0, s, t)
-      :slanted => position(s + 2.0 * t, 3.0 * s - t, t - s)
-      :far_away => position(8e6 + s - t, 8e6 + t, s - 8e6)
-    }
-  })
+fn untextured(p: Position) -> Corner { Corner { x: p.x, y: p.y, z: p.z, u: 0, v: 0 } }
+
+// Each visit to a place gets its own texture coordinates, so that every join is a seam.
+fn posed(spots: [Spot], pose: Pose) -> List<Corner> {
+  List.filled_by(spots.size, at => Corner { ..untextured(placed(spots[at], pose)), u: u32(at) })
+}
+
+fn placed(spot: Spot, pose: Pose) -> Position {
+  (s, t) = (F64(spot.0), F64(spot.1))
+  match pose {
+    :flat => position(s, t, 0.0)
+    :upright => position(s, 7.0, t)
+    :sideways => position(-7.0, s, t)
+    :slanted => position(s + 2.0 * t, 3.0 * s - t, t - s)
+    :far_away => position(8e6 + s - t, 8e6 + t, s - 8e6)
+  }
 }
 
 fn check_cut(spots: [Spot], pose: Pose) {
@@ -123,7 +129,7 @@ test "a bent face is judged along its average normal, and not along an axis" {
     position(4.0, 0.0, 0.0),
     position(2.0, 3.0, 2.0),
   ]
-  expect cut(bent) == fan_of(4)
+  expect cut(bent.map(untextured)) == fan_of(4)
 }
 
 test "every face of up to five corners on a small grid is cut well" {
@@ -138,6 +144,17 @@ test "any outline is cut well, even a tangled one" (seed: Int, pose: Pose) {
   var rng = random.new(seed)
   for _ in 0..20 {
     check_cut(List.filled_by(4 + rng.below(9), _ => (rng.below(5), rng.below(5))), pose)
+  }
+}
+
+// Some of these walk an edge both ways, with or without a hole at its end.
+test "a tangle without seams stays a fan, or else is covered exactly" (seed: Int) {
+  var rng = random.new(seed)
+  for _ in 0..50 {
+    spots = List.filled_by(4 + rng.below(12), _ => (rng.below(3), rng.below(3)))
+    pieces = cut(spots.map(spot => untextured(placed(spot, :flat))))
+    expect pieces.size == spots.size - 2 and has_outline_by_place(spots, pieces)
+    expect pieces == fan_of(spots.size) or areas(spots, pieces).all(area => area >= 0)
   }
 }
 
@@ -218,7 +235,7 @@ test "any face's holes stay open, whatever its joins cross" (seed: Int, pose: Po
     grown = with_hole(spots, rng.below(spots.size), hole.reversed())
     spots = started_at(grown, rng.below(grown.size))
     for outline in [spots, spots.reversed()] {
-      pieces = cut(posed(outline, pose))
+      pieces = cut(outline.map(spot => untextured(placed(spot, pose))))
       expect pieces.size == outline.size - 2 and areas(outline, pieces).all(area => area > 0)
       expect has_outline_by_place(outline, pieces)
     }

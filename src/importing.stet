@@ -101,7 +101,7 @@ fn read_numbers(line: Line) -> List<u32> {
 fn Reader.read_face(edit self, line: Line) {
   corners = line.other_words().map(word => @read_corner(word))
   if corners.size < 3 { fail Problem.short_face }
-  for piece in cutting.cut(corners.map(corner => corner.position())) {
+  for piece in cutting.cut(corners) {
     (a, b, c) = (corners[piece[0]], corners[piece[1]], corners[piece[2]])
     scaled = @scale.apply(Triangle { a, b, c, material: @material }) else fail Problem.collapsed
     @triangles.push(scaled)

@@ -12,6 +12,9 @@ import ./view { View }
 // The places of a triangle's corners among its face's.
 pub type Piece = [Size; 3]
 
+// The corners from which a join is walked, one way and then the other.
+pub data Join { out: Size, back: Size }
+
 // Each corner has the node of its own number. One where a ring was split has a further node.
 type Node { corner: Size, previous: Size, next: Size, is_cut_off: Bool = false }
 
@@ -30,8 +33,9 @@ type Sweep {
 type Tangled {}
 
 // Returns triangles that cover the face exactly, with none turned over. It may return none if the
-// face crosses or touches itself, other than along a join.
-pub fn cut(seen: View) -> List<Piece>? {
+// face crosses or touches itself, other than along a join. A join that's ignored may cross
+// anything, and the triangles at each of its ends all go to one of the visits.
+pub fn cut(seen: View, ignored: [Join] = []) -> List<Piece>? {
   count = seen.corner_count()
   var sweep = Sweep {
     nodes: List.filled_by(count, corner => {
@@ -40,9 +44,12 @@ pub fn cut(seen: View) -> List<Piece>? {
     is_swept: List.filled(count, false),
   }
 
+  for join in ignored { sweep.remove_join(join) }
+
   // An edge with no length has no direction, so it goes first, in a triangle with no area.
   var order = List<Size>()
   for corner in 0..count {
+    if sweep.nodes[corner].is_cut_off { continue }
     if seen.is_same_place(corner, sweep.nodes[corner].previous) {
       sweep.cut_off(corner)
     } else {
@@ -56,6 +63,15 @@ pub fn cut(seen: View) -> List<Piece>? {
   }
 
   if sweep.pieces.size == count - 2 and sweep.is_all_cut() { take sweep.pieces } else { none }
+}
+
+// Makes the hole a ring of its own, which `split` will join to the rest somewhere else.
+fn Sweep.remove_join(edit self, join: Join) {
+  (out, back) = (@nodes[join.out], @nodes[join.back])
+  @link(out.previous, back.next)
+  @link(back.previous, out.next)
+  @nodes[join.out].is_cut_off = true
+  @nodes[join.back].is_cut_off = true
 }
 
 // `visit` removes and inserts below the other floors through its place. So the visits to one place
