@@ -1,9 +1,10 @@
 // These tests run the real main, and the real C code, on a simulated machine.
 import file_details
 import server/scenarios {
-  CommandResult, check_all_or_nothing, check_concurrent, read_file, read_file_bytes, run_command,
-  write_file,
+  CommandResult, HostProcess, check_all_or_nothing, check_concurrent, read_file, read_file_bytes,
+  run_command, start_command, write_file,
 }
+import sim
 import ./samples { chunk_by_hand, corner, file_by_hand, file_of_chunks, tally }
 import ./strangers { StrangeFile }
 
@@ -204,6 +205,39 @@ test "any two runs on one file act as if one ran after the other" with scenarios
     file_details.make_symlink("model", "link")
     expect run_command("count link").exit_code == 0
     check_concurrent(first, second, busy: ["busy"])
+  })
+}
+
+// Lets a run go on as far as that file operation, counted from now, and stops it there.
+fn advance(process: HostProcess, operation: Int) {
+  process.signal(:cont)
+
+  // The pause ends with the first of its two functions, so they have to end together.
+  end = Clock.now() + 1s
+  _ = sim.pause_at_file_operation(
+    operation,
+    1m,
+    () => sim.sleep(1s),
+    _ => sim.sleep(end - Clock.now()),
+  )
+  process.signal(:stop)
+}
+
+fn finish(process: HostProcess) -> Int? {
+  process.signal(:cont)
+  process.wait_for_exit(1m)
+}
+
+test "a repack that overlaps another doesn't undo a save that comes later" with scenarios {
+  with_tool(() => {
+    write_file("model", separate_quad())
+    repack = start_command("repack model model")
+    advance(repack, 2)
+    expect run_command("repack model model").exit_code == 0
+    advance(repack, 2)
+    expect run_command("generate fan model --detail 3").exit_code == 0
+    expect finish(repack) == 0
+    expect run_command("count model").stdout == "18 triangles\n"
   })
 }
 
