@@ -241,6 +241,34 @@ test "a repack that overlaps another doesn't undo a save that comes later" with 
   })
 }
 
+// Starts a run, and lets it go on until it ends or has to wait for one that's stopped.
+fn start_beside(command: Str) -> HostProcess {
+  process = start_command(command)
+  sim.sleep(1s)
+  process
+}
+
+test "wherever a repack in place is held up, and however often, a newer model stays"
+    with scenarios {
+  set_time_limit(120s)
+  (first_stop, second_stop) = (each(1..=26), each(1..=26))
+  names = ["model model", "link model", "./model link"][(first_stop + second_stop) % 3]
+  with_tool(() => {
+    write_file("model", separate_quad())
+    file_details.make_symlink("model", "link")
+    repack = start_command("repack {names}")
+    advance(repack, first_stop)
+    other = start_beside("repack model model")
+    other.signal(:stop)
+    advance(repack, second_stop)
+    generate = start_beside("generate fan model --detail 3")
+    expect [finish(repack), finish(other)] == [0, 0]
+    is_saved = finish(generate) == 0
+    expect is_saved or generate.stderr().contains("busy")
+    expect saved_model("model").size == if is_saved { 18 } else { 2 }
+  })
+}
+
 const show_list = "# the show's shaders\n3 skin\n12 worn brass\n"
 const square_obj = "v 0 0 0\nv 1 0 0\nv 1 1 0\nv 0 1 0\nusemtl skin\nf 1 2 3 4\n"
 
