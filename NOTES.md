@@ -18,6 +18,7 @@
 12. Scaling changes no texture coordinate.
 13. `import` never replaces an artist's OBJ, and `export` never replaces a model.
 14. A face's holes stay open, and none of its triangles is turned over.
+15. A repack in place never undoes another run's successful save.
 
 ## Other rules
 - The farm's format is the one in FORMAT.md.
@@ -28,7 +29,7 @@
 - Two corners are the same only if all five of their numbers have the same bits. So 0 and -0 differ, and a NaN is kept as it is.
 - `repack` saves its input unchanged if it can't make it smaller. The old writer's size that it prints is for the recovered triangles, and may differ from the input's.
 - A damaged file is refused whole, with the place of the first damage.
-- The output of `generate` or `repack` replaces any file of that name, and may be `repack`'s own input. If that changes during the repack, the repack starts again, so the newer model isn't lost.
+- The output of `generate` or `repack` replaces any file of that name, and may be `repack`'s own input. If that changes during the repack, the repack starts again with the newer model, however its input was named.
 - A run that saves to a file just as a repack in place is saving it exits with 3, and says that the file is busy. Other programs aren't held off, so what one writes in that last instant can still be lost.
 - Standard output and other devices are written directly, so only there can a failed run leave part of a model. A named pipe is refused.
 - `--detail` is at least 3. Its upper limit of a million is far beyond what memory holds.

@@ -28,6 +28,15 @@ Most shapes come to 60% to 65% of the old size, and most of what's left is the c
 shuffled model gains more if it needs several chunks, and comes to about 20% at a million triangles.
 Each million triangles takes about 2 seconds and 300 MB, with the check.
 
+`repack`'s output may be its input, by any name or as in `repack /dev/stdin m < m`. If another run
+saves there meanwhile, the repack starts again with the newer model. If that happens after `< m` was
+opened but before the repack has started, the input no longer has a name. The repack then goes by the
+two files' times, and exits with 3 if the output may have replaced the input.
+
+Sometimes it can't know that its input is its output: with a pipe, as in
+`cat m | strips repack /dev/stdin m`, or if `< m` was replaced before the start and either has another
+hard link or has times that don't show it. It then replaces whatever is there, so prefer `repack m m`.
+
 ## Artists' models
 `import` and `export` convert from and to Wavefront OBJ.
 
@@ -122,11 +131,11 @@ save is still checked.
 - No file is saved unless those bytes passed the check above, and only at the path that was asked for.
 - The check is against the model that was asked for.
   - For `generate`, that's the triangles that it made for that shape and detail.
-  - For `repack` and `export`, it's what the old reader recovered from the input. `export`'s check
-    uses the list that was named.
+  - For `repack` and `export`, it's what the old reader recovered from the input, or from the output if
+    a repack has started again. `export`'s check uses the list that was named.
   - For `import`, it's the triangles that it read from the input, with the list and scale that were named.
 - If `generate`, `repack`, `import` or `export` succeeds, it has saved a file. `repack`'s is smaller
-  than its input, or the same bytes.
+  than the file that it read, or the same bytes.
 - `import` and `export` only save once the system has said that the output is a different file from
   the input and the list.
 - `import` only saves once a look at the output has found `STRP` or nothing, and `export` once it has
@@ -173,4 +182,4 @@ those is refused.
 - That a model that's saved to standard output has nothing printed after it.
 - That a crash or a failing disk leaves either the old file or the new one.
 - That two runs on one file act as if one ran after the other, unless one says that the file is busy.
-  That's known to fail for `repack /dev/stdin m < m`, which can lose a newer model ([REVIEWS.md](REVIEWS.md)).
+- That a repack in place leaves a newer model, wherever it's held up.

@@ -37,7 +37,7 @@ spec fn may_save(path: Path, bytes: [u8]) -> Bool {
 spec fn asks_to_save(command: Command, model: [Triangle], path: Path) -> Bool {
   match command {
     :generate(options) => path == options.out.path() and was_generated(options, model)
-    :repack(input, out) => path == out.path() and was_recovered(input, model)
+    :repack(input, out) => path == out.path() and was_repacked(input, out, model)
     :import(options) => is_safe_output(options.files(), path)
       and held_model_or_nothing(path)
       and was_imported(options, model)
@@ -81,6 +81,13 @@ spec fn was_recovered(file: cli.File, model: [Triangle]) -> Bool {
     path == file.path()
       and any Legacy.read(bytes) returned recovered { bytes == contents and recovered == model }
   }
+}
+
+// Whether this is the input's model, or else the output's, once that has been found to have
+// changed.
+spec fn was_repacked(input: cli.File, out: cli.File, model: [Triangle]) -> Bool {
+  was_recovered(input, model)
+    or (Snapshot.replace_if_unchanged failed _ and was_recovered(out, model))
 }
 
 // Whether these are the triangles that were read from the input, with the list and the scale that
@@ -224,42 +231,54 @@ fn generate(options: Generate) {
 }
 
 fn is_in_place(input: cli.File, out: Path) -> Bool {
-  source = io.stat(input.path()) catch e { fail read_failure(e) }
-  target = io.stat(out) catch e { fail save_failure(e) }
-  source is some(first) and target is some(second) and first.is_same_file(second)
+  // An input that can't be reached is a bad input, and any later failure is the output's.
+  _ = io.stat(input.path()) catch e { fail read_failure(e) }
+  if outputs.would_replace(out, input.path()) catch e { fail save_failure(e) } { return true }
+  if outputs.may_have_replaced(out, input.path()) catch e { fail save_failure(e) } {
+    fail Failure {
+      exit_code: not_saved,
+      message: "{input}: it may be an older version of the output, which was saved after it was opened",
+    }
+  }
+
+  false
 }
 
-spec fn is_no_larger(input: cli.File, bytes: [u8]) -> Bool {
+spec fn is_no_larger(input: cli.File, out: cli.File, bytes: [u8]) -> Bool {
   any io.read(path, _) returned contents {
-    path == input.path() and (bytes.size < contents.size or bytes == contents)
+    (path == input.path() or path == out.path())
+      and (bytes.size < contents.size or bytes == contents)
   }
 }
 
-fn repack(input: cli.File, out: Path) {
+fn repack(input: cli.File, out: cli.File) {
   // Repacking never makes a file larger.
-  claim before io.save(_, bytes, _) { is_no_larger(input, bytes) }
-  claim before Snapshot.replace_if_unchanged(_, _, bytes, _) { is_no_larger(input, bytes) }
+  claim before io.save(_, bytes, _) { is_no_larger(input, out, bytes) }
+  claim before Snapshot.replace_if_unchanged(_, _, bytes, _) { is_no_larger(input, out, bytes) }
 
+  replaces_input = is_in_place(input, out.path())
+  var source = input
   loop {
-    replaces_input = is_in_place(input, out)
-    original = load(input)
-    model = recover(input, original)
+    original = load(source)
+    model = recover(source, original)
     packed = writer.write(model, max_corners)
 
     // The original may have had longer strips, or luckier chunks.
     bytes = if packed.size < original.size { packed } else { original }
     summary = check(model, bytes)
     if replaces_input {
-      // If someone has saved a newer model meanwhile, start again with that one.
-      Snapshot { bytes: original }.replace_if_unchanged(out, bytes) catch e {
-        if e.reason is :changed { continue }
-        fail save_failure(e)
+      Snapshot { bytes: original }.replace_if_unchanged(out.path(), bytes) catch e {
+        if e.reason is not :changed { fail save_failure(e) }
+
+        // Start again with the newer model. An input such as /dev/stdin still leads to the older.
+        source = out
+        continue
       }
     } else {
-      io.save(out, bytes) catch e { fail save_failure(e) }
+      io.save(out.path(), bytes) catch e { fail save_failure(e) }
     }
 
-    print_summary(out, summary)
+    print_summary(out.path(), summary)
     return
   }
 }
@@ -270,15 +289,8 @@ fn load_list(file: cli.File?) -> MaterialList {
   materials.read(bytes) catch e { fail refusal(named, "{e}") }
 }
 
-// Comparing the files finds hard links. Comparing their full names finds a file that another run
-// replaces between the two looks. A pipe has no such name, and looking for one is denied.
-fn would_replace(out: Path, original: Path) -> Bool {
-  if io.is_same_file(out, original) { return true }
-  io.is_within(out, original) catch io.Error { reason: :denied, .. } { false }
-}
-
 fn protect(original: cli.File, out: Path) {
-  is_at_risk = would_replace(out, original.path()) catch e { fail save_failure(e) }
+  is_at_risk = outputs.would_replace(out, original.path()) catch e { fail save_failure(e) }
   if is_at_risk {
     fail refusal(original, "it's also the output, so converting would destroy it")
   }
@@ -361,7 +373,7 @@ fn run(command: Command) {
 
   match command {
     :generate(options) => generate(options)
-    :repack(input, out) => repack(input, out.path())
+    :repack(input, out) => repack(input, out)
     :count(file) => Console.print(visible_count(recover(file, load(file))))
     :compare(first, second) => compare(first, second)
     :import(options) => import_obj(options)

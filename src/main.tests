@@ -259,7 +259,7 @@ test "wherever a repack in place is held up, and however often, a newer model st
     repack = start_command("repack {names}")
     advance(repack, first_stop)
     other = start_beside("repack model model")
-    other.signal(:stop)
+    other.signal(:stop)  // If it's still waiting, its operations mustn't be counted.
     advance(repack, second_stop)
     generate = start_beside("generate fan model --detail 3")
     expect [finish(repack), finish(other)] == [0, 0]

@@ -1,6 +1,26 @@
 // Looks at what a save would replace.
 
+import file_details
 import io
+
+// Comparing the files finds hard links. Comparing their full names finds a file that another run
+// replaces between the two looks. A pipe has no such name, and looking for one is denied.
+pub fn would_replace(out: Path, original: Path) -> Bool {
+  if io.is_same_file(out, original) { return true }
+  io.is_within(out, original) catch io.Error { reason: :denied, .. } { false }
+}
+
+// Whether the input is an open file that the output may have taken the place of, as with `< m` once
+// m has been saved again. Such a file has no name left, so this goes by its times: it lost its name
+// after it was written, which a temporary file doesn't, and no later than the output was saved.
+pub fn may_have_replaced(out: Path, input: Path) -> Bool {
+  some(older) = file_details.metadata(input, follow: true) else return false
+  some(newer) = file_details.metadata(out, follow: true) else return false
+  older.links == 0
+    and older.device == newer.device
+    and older.modified < older.changed <= newer.changed
+    and has_file_to_replace(out)
+}
 
 // Returns the first bytes of the file that a save would destroy, or no bytes if there's none.
 pub fn beginning(out: Path, max_bytes: Size) -> List<u8> {
