@@ -269,6 +269,37 @@ test "wherever a repack in place is held up, and however often, a newer model st
   })
 }
 
+// Holds up two saves and then a repack, each at one of its operations. The first save ends before
+// the repack starts, and the second while it's held.
+fn check_two_saves(first_stop: Int, second_stop: Int, repack_stop: Int) {
+  write_file("model", separate_quad())
+  first = start_command("generate sheet model --detail 4 --old-writer")
+  advance(first, first_stop)
+  second = start_command("generate fan model --detail 3")
+  advance(second, second_stop)
+  first.signal(:cont)
+  sim.sleep(1s)
+  first.signal(:stop)
+  repack = start_command("repack model model")
+  advance(repack, repack_stop)
+  for process in [first, second] { process.signal(:cont) }
+  sim.sleep(1s)
+
+  // Once both saves are over, all that's left is a repack, which changes no triangles.
+  are_saves_over = [first, second].all(process => process.exit_code() is not none)
+  before = tally(saved_model("model"))
+  expect finish(repack) == 0
+  for process in [first, second] {
+    expect finish(process) == 0 or process.stderr().contains("busy")
+  }
+
+  if are_saves_over { expect tally(saved_model("model")) == before }
+}
+
+test "a repack in place doesn't undo the later of two saves that overlap" with scenarios {
+  with_tool(() => check_two_saves(6, 4, 15))
+}
+
 const show_list = "# the show's shaders\n3 skin\n12 worn brass\n"
 const square_obj = "v 0 0 0\nv 1 0 0\nv 1 1 0\nv 0 1 0\nusemtl skin\nf 1 2 3 4\n"
 
