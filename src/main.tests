@@ -300,6 +300,13 @@ test "a repack in place doesn't undo the later of two saves that overlap" with s
   with_tool(() => check_two_saves(6, 4, 15))
 }
 
+// A save's file is open for several operations in a row, so every third one will do.
+test "wherever two saves and a repack are held up, the repack undoes neither" with scenarios {
+  set_time_limit(120s)
+  (first_stop, second_stop, repack_stop) = (3 * each(1..=7), 3 * each(1..=7), each(1..=26))
+  with_tool(() => check_two_saves(first_stop, second_stop, repack_stop))
+}
+
 const show_list = "# the show's shaders\n3 skin\n12 worn brass\n"
 const square_obj = "v 0 0 0\nv 1 0 0\nv 1 1 0\nv 0 1 0\nusemtl skin\nf 1 2 3 4\n"
 
