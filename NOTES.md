@@ -30,7 +30,7 @@
 - `repack` saves its input unchanged if it can't make it smaller. The old writer's size that it prints is for the recovered triangles, and may differ from the input's.
 - A damaged file is refused whole, with the place of the first damage.
 - The output of `generate` or `repack` replaces any file of that name, and may be `repack`'s own input. If that changes during the repack, the repack starts again with the newer model, however its input was named.
-- A run that saves to a file just as a repack in place is saving it exits with 3, and says that the file is busy. Other programs aren't held off, so what one writes in that last instant can still be lost.
+- A save that can't take its turn, as README.md describes, exits with 3 and says that the file is busy if it meets one that has.
 - Standard output and other devices are written directly, so only there can a failed run leave part of a model. A named pipe is refused.
 - `--detail` is at least 3. Its upper limit of a million is far beyond what memory holds.
 

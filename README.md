@@ -28,6 +28,12 @@ Most shapes come to 60% to 65% of the old size, and most of what's left is the c
 shuffled model gains more if it needs several chunks, and comes to about 20% at a million triangles.
 Each million triangles takes about 2 seconds and 300 MB, with the check.
 
+## Several runs on one file
+Runs that save to one file take turns, so one may wait for another's save. Other programs aren't held
+off, and a run takes no turn to replace a file that's over 256 MiB, can't be read or is named through
+/dev. What those save in the last instant of another run's save can be lost. A repack in place always
+takes its turn.
+
 `repack`'s output may be its input, by any name or as in `repack /dev/stdin m < m`. If another run
 saves there meanwhile, the repack starts again with the newer model. If that happens after `< m` was
 opened but before the repack has started, the input no longer has a name. The repack then goes by the
@@ -84,8 +90,9 @@ Lines end in LF or CRLF. In an OBJ or a list, a line with any other CR is bad, e
 
 `import` replaces an existing file only if it's empty or begins with `STRP`, and `export` never
 replaces one that begins with `STRP`, whatever its name. If it can't be read, they exit with 3.
-Standard output and other devices aren't looked at. The file is looked at just before the save, so
-what another run saves there in that last instant can still be replaced.
+Standard output and other devices aren't looked at. The file is looked at just before the save, and
+again if it changes. But what's saved there in the last instant can still be replaced, if it comes from
+another program or if either run can't take its turn (see above).
 
 Both commands refuse an output that's the input or the list, by any name. A refusal exits with 2,
 leaves the output as it was, and names the first bad line of an OBJ or a list. A million triangles
@@ -181,5 +188,5 @@ those is refused.
 - The messages and exit codes, and the number that `count` prints.
 - That a model that's saved to standard output has nothing printed after it.
 - That a crash or a failing disk leaves either the old file or the new one.
-- That two runs on one file act as if one ran after the other, unless one says that the file is busy.
-- That a repack in place leaves a newer model, wherever it's held up.
+- That two runs on one file act as if one ran after the other.
+- That a repack in place leaves a newer model, wherever it's held up, and with two other runs beside it.

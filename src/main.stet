@@ -214,6 +214,42 @@ fn print_summary(out: Path, summary: Str) {
   if not may_hold_model { Console.print(summary) }
 }
 
+// What a command may find at its output. A slip such as `import *.obj` names another original.
+type Replaceable = anything | only_models | no_models
+
+fn protect_contents(out: cli.File, replaceable: Replaceable) {
+  if replaceable is :anything { return }
+  start = outputs.beginning(out.path(), magic.size) catch e { fail save_failure(e) }
+  is_model = start == magic.bytes
+  if replaceable is :only_models and not is_model and not start.is_empty() {
+    fail refusal(out, "it isn't a strip model, so importing won't replace it")
+  }
+
+  if replaceable is :no_models and is_model {
+    fail refusal(out, "it's a strip model, so exporting won't replace it")
+  }
+}
+
+// Takes turns with other runs where it can. `io.save` doesn't, so a repack in place could undo it.
+fn save(out: cli.File, bytes: [u8], replaceable: Replaceable) {
+  loop {
+    older = outputs.snapshot(out.path())
+    protect_contents(out, replaceable)
+    some(snapshot) = older else break
+    snapshot.replace_if_unchanged(out.path(), bytes) catch e {
+      if e.reason is :changed { continue }
+
+      // There's no turn to take in /dev, or if another user's crash has left its file behind.
+      if e.reason is :invalid | :denied { break }
+      fail save_failure(e)
+    }
+
+    return
+  }
+
+  io.save(out.path(), bytes) catch e { fail save_failure(e) }
+}
+
 fn generate(options: Generate) {
   var rng = random.new(options.seed)
   var model = shapes.generate(options.shape, options.detail, edit rng)
@@ -226,7 +262,7 @@ fn generate(options: Generate) {
   }
 
   summary = check(model, bytes)
-  io.save(options.out.path(), bytes) catch e { fail save_failure(e) }
+  save(options.out, bytes, :anything)
   print_summary(options.out.path(), summary)
 }
 
@@ -275,7 +311,7 @@ fn repack(input: cli.File, out: cli.File) {
         continue
       }
     } else {
-      io.save(out.path(), bytes) catch e { fail save_failure(e) }
+      save(out, bytes, :anything)
     }
 
     print_summary(out.path(), summary)
@@ -296,26 +332,11 @@ fn protect(original: cli.File, out: Path) {
   }
 }
 
-type Direction = importing | exporting
-
-// A slip such as `import *.obj` names another original as the output.
-fn protect_contents(out: cli.File, direction: Direction) {
-  start = outputs.beginning(out.path(), magic.size) catch e { fail save_failure(e) }
-  is_model = start == magic.bytes
-  match direction {
-    :importing if not is_model and not start.is_empty() =>
-      fail refusal(out, "it isn't a strip model, so importing won't replace it")
-    :exporting if is_model => fail refusal(out, "it's a strip model, so exporting won't replace it")
-    else => {}
-  }
-}
-
-fn save_conversion(options: Conversion, direction: Direction, bytes: [u8], summary: Str) {
+fn save_conversion(options: Conversion, replaceable: Replaceable, bytes: [u8], summary: Str) {
   out = options.out.path()
   protect(options.input, out)
   if options.materials is some(list) { protect(list, out) }
-  protect_contents(options.out, direction)
-  io.save(out, bytes) catch e { fail save_failure(e) }
+  save(options.out, bytes, replaceable)
   print_summary(out, summary)
 }
 
@@ -327,7 +348,7 @@ fn load_obj(file: cli.File, list: MaterialList, scale: Scale) -> List<Triangle> 
 fn import_obj(options: Import) {
   model = load_obj(options.input, load_list(options.materials), options.scale)
   bytes = writer.write(model, max_corners)
-  save_conversion(options.files(), :importing, bytes, check(model, bytes))
+  save_conversion(options.files(), :only_models, bytes, check(model, bytes))
 }
 
 fn export_obj(options: Conversion) {
@@ -335,7 +356,7 @@ fn export_obj(options: Conversion) {
   model = recover(options.input, load(options.input))
   bytes = exporting.write(model, list) catch e { fail refusal(options.input, "{e}") }
   approval.approve_export(model, bytes, list) catch e { fail check_failure(e) }
-  save_conversion(options, :exporting, bytes, visible_count(model))
+  save_conversion(options, :no_models, bytes, visible_count(model))
 }
 
 spec fn were_compared(first_file: cli.File, second_file: cli.File, are_same: Bool) -> Bool {

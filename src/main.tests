@@ -179,7 +179,7 @@ test "two runs on one file act as if one ran after the other" with scenarios {
 test "a model that's saved during a repack in place isn't lost" with scenarios {
   with_tool(() => {
     write_file("model", separate_quad())
-    check_concurrent("repack model model", "generate sheet model --detail 3", busy: ["busy"])
+    check_concurrent("repack model model", "generate sheet model --detail 3")
   })
 }
 
@@ -204,7 +204,7 @@ test "any two runs on one file act as if one ran after the other" with scenarios
     write_file("other", file_by_hand(3, 1, [7, 3, 0, 1, 2]))
     file_details.make_symlink("model", "link")
     expect run_command("count link").exit_code == 0
-    check_concurrent(first, second, busy: ["busy"])
+    check_concurrent(first, second)
   })
 }
 
@@ -262,10 +262,8 @@ test "wherever a repack in place is held up, and however often, a newer model st
     other.signal(:stop)  // If it's still waiting, its operations mustn't be counted.
     advance(repack, second_stop)
     generate = start_beside("generate fan model --detail 3")
-    expect [finish(repack), finish(other)] == [0, 0]
-    is_saved = finish(generate) == 0
-    expect is_saved or generate.stderr().contains("busy")
-    expect saved_model("model").size == if is_saved { 18 } else { 2 }
+    expect [finish(repack), finish(other), finish(generate)] == [0, 0, 0]
+    expect saved_model("model").size == 18
   })
 }
 
@@ -288,11 +286,7 @@ fn check_two_saves(first_stop: Int, second_stop: Int, repack_stop: Int) {
   // Once both saves are over, all that's left is a repack, which changes no triangles.
   are_saves_over = [first, second].all(process => process.exit_code() is not none)
   before = tally(saved_model("model"))
-  expect finish(repack) == 0
-  for process in [first, second] {
-    expect finish(process) == 0 or process.stderr().contains("busy")
-  }
-
+  expect [finish(repack), finish(first), finish(second)] == [0, 0, 0]
   if are_saves_over { expect tally(saved_model("model")) == before }
 }
 
@@ -440,8 +434,22 @@ test "a conversion and another run act as if one ran after the other" with scena
   with_tool(() => {
     write_originals()
     other = each("repack quad quad", "generate fan quad --detail 3")
-    check_concurrent(conversion, other, busy: ["busy"])
-    check_concurrent(other, conversion, busy: ["busy"])
+    check_concurrent(conversion, other)
+    check_concurrent(other, conversion)
+  })
+}
+
+test "a conversion doesn't replace an original that another run saves meanwhile" with scenarios {
+  (conversion, other) = each<(Text, Text)>(
+    ("export quad out", "generate fan out --detail 3"),
+    ("export quad out", "import square.obj out --materials show.txt"),
+    ("import square.obj out --materials show.txt", "export quad out"),
+  )
+
+  with_tool(() => {
+    write_originals()
+    if each(false, true) { write_file("out", "") }
+    check_concurrent(conversion, other)
   })
 }
 

@@ -1,7 +1,11 @@
 // Looks at what a save would replace.
 
+import file_changes { Snapshot }
 import file_details
 import io
+
+// A larger file isn't read just to be replaced, since that could take all of the memory.
+const max_snapshot_bytes = 1 << 28
 
 // Comparing the files finds hard links. Comparing their full names finds a file that another run
 // replaces between the two looks. A pipe has no such name, and looking for one is denied.
@@ -20,6 +24,17 @@ pub fn may_have_replaced(out: Path, input: Path) -> Bool {
     and older.device == newer.device
     and older.modified < older.changed <= newer.changed
     and has_file_to_replace(out)
+}
+
+// Returns what the output holds, so that a save can tell if it has changed. Returns none if it's a
+// stream or a device, or is too large or can't be read, none of which has to stop a save.
+pub fn snapshot(out: Path) -> Snapshot? {
+  {
+    if io.stat(out) is not none and not has_file_to_replace(out) { return none }
+    file_changes.snapshot(out, max_snapshot_bytes)
+  } catch _ {
+    none
+  }
 }
 
 // Returns the first bytes of the file that a save would destroy, or no bytes if there's none.
