@@ -162,6 +162,15 @@ test "repack writes nothing for a damaged file" with scenarios {
   })
 }
 
+test "repack blames its input first, even if a path leads through a file" with scenarios {
+  (arguments, exit_code) =
+    each<(Text, Int)>(("old/a new", 2), ("missing old/a", 2), ("old old/a", 3))
+  with_tool(() => {
+    write_file("old", separate_quad())
+    expect run_command("repack {arguments}").exit_code == exit_code
+  })
+}
+
 test "whatever fails, repacking in place leaves the old file or the new one" with scenarios {
   with_tool(() => {
     write_file("model", separate_quad())

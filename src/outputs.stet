@@ -11,7 +11,7 @@ const max_snapshot_bytes = 1 << 28
 // replaces between the two looks. A pipe has no such name, and looking for one is denied.
 pub fn would_replace(out: Path, original: Path) -> Bool {
   if io.is_same_file(out, original) { return true }
-  io.is_within(out, original) catch io.Error { reason: :denied, .. } { false }
+  io.is_within(out, original) catch io.Error { reason: :denied | :not_folder, .. } { false }
 }
 
 // Whether the input is an open file that the output may have taken the place of, as with `< m` once
