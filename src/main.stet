@@ -293,8 +293,13 @@ fn repack(input: cli.File, out: cli.File) {
   claim before Snapshot.replace_if_unchanged(_, _, bytes, _) { is_no_larger(input, out, bytes) }
 
   replaces_input = is_in_place(input, out.path())
-  var source = input
+  var has_changed = false
   loop {
+    invariant if has_changed { Snapshot.replace_if_unchanged failed _ }
+
+    // If someone has saved a newer model meanwhile, start again with that one. An input such as
+    // /dev/stdin would still lead to the older.
+    source = if has_changed { out } else { input }
     original = load(source)
     model = recover(source, original)
     packed = writer.write(model, max_corners)
@@ -305,9 +310,7 @@ fn repack(input: cli.File, out: cli.File) {
     if replaces_input {
       Snapshot { bytes: original }.replace_if_unchanged(out.path(), bytes) catch e {
         if e.reason is not :changed { fail save_failure(e) }
-
-        // Start again with the newer model. An input such as /dev/stdin still leads to the older.
-        source = out
+        has_changed = true
         continue
       }
     } else {
