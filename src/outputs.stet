@@ -7,6 +7,9 @@ import io
 // A larger file isn't read just to be replaced, since that could take all of the memory.
 const max_snapshot_bytes = 1 << 28
 
+// One rename stamps both of its files, and the clock may tick in between.
+const max_clock_tick = 10ms
+
 // Comparing the files finds hard links. Comparing their full names finds a file that another run
 // replaces between the two looks. A pipe has no such name, and looking for one is denied.
 pub fn would_replace(out: Path, original: Path) -> Bool {
@@ -22,7 +25,8 @@ pub fn may_have_replaced(out: Path, input: Path) -> Bool {
   some(newer) = file_details.metadata(out, follow: true) else return false
   older.links == 0
     and older.device == newer.device
-    and older.modified < older.changed <= newer.changed
+    and older.modified < older.changed
+    and older.changed.moment() <= newer.changed.moment() + max_clock_tick
     and has_file_to_replace(out)
 }
 

@@ -1,5 +1,6 @@
 #!/usr/bin/env python3
 """Saves a newer model during a repack that reads its output by a descriptor, which a simulated machine can't."""
+import os
 import shutil
 import subprocess
 import tempfile
@@ -40,3 +41,11 @@ with tempfile.TemporaryFile(dir=".") as temporary, open("m", "rb") as fan:
     assert run("generate sheet m --detail 4")[0] == 0
     assert run("repack /dev/stdin m", temporary)[0] == 0
     assert run("count m") == (0, "18 triangles\n")
+
+# Nor was a file that was removed well after the output was saved.
+assert run("generate sheet removed --detail 4")[0] == 0
+with open("removed", "rb") as removed:
+    time.sleep(0.1)
+    os.remove("removed")
+    assert run("repack /dev/stdin m", removed)[0] == 0
+    assert run("count m") == (0, "32 triangles\n")
