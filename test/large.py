@@ -6,12 +6,9 @@ The files are judged by a second reader, written from FORMAT.md, that shares no 
 import os
 import random
 import struct
-import subprocess
 from collections import Counter
 
-
-def run(*arguments):
-    subprocess.run([os.environ["PROGRAM"], *arguments], check=True, timeout=120)
+from program import run
 
 
 def read(path):
@@ -43,18 +40,18 @@ def check(largest_share, fewest_chunks):
     assert os.path.getsize("new") <= largest_share * os.path.getsize("old")
 
 
-for largest_share, shape, *options in [
+for largest_share, shape in [
     (0.62, "sheet"),
     (0.65, "terrain"),
     (0.62, "globe"),
     (0.62, "ring"),
     (0.81, "fan"),
     (0.72, "scraps"),
-    (0.40, "terrain", "--shuffle"),
-    (0.55, "fan", "--shuffle"),
+    (0.40, "terrain --shuffle"),
+    (0.55, "fan --shuffle"),
 ]:
-    run("generate", shape, "old", "--detail", "300", "--old-writer", *options)
-    run("generate", shape, "new", "--detail", "300", *options)
+    run(f"generate {shape} old --detail 300 --old-writer")
+    run(f"generate {shape} new --detail 300")
     check(largest_share, fewest_chunks=2)
 
 # These would take quadratic time if neighbors were searched for among all the triangles at an edge.
@@ -64,7 +61,7 @@ for faces in [pages * 4, [(0, 1, 2)] * 250_000, [(0, 1, 2), (0, 2, 1)] * 125_000
         old.write(struct.pack("<4sIII", b"STRP", 1, 65536, len(faces)))
         old.writelines(struct.pack("<5f", n, n % 7, n % 11, 0, 0) for n in range(65536))
         old.writelines(struct.pack("<5H", 0, 3, *face) for face in faces)
-    run("repack", "old", "new")
+    run("repack old new")
     check(largest_share=1, fewest_chunks=1)
 
 # Neither writer would make this. Its chunks are full of corners that are stored twice, and its strips
@@ -84,5 +81,5 @@ with open("old", "wb") as old:
                 part = [(first + i) % 65536 for i in range(rng.randrange(3, 40))]
                 numbers += [part[0], *part, part[-1] ^ rng.choice([0, 32768])]
             old.write(struct.pack("<65537H", material, 65535, *numbers[:65535]))
-run("repack", "old", "new")
+run("repack old new")
 check(largest_share=0.7, fewest_chunks=2)

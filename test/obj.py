@@ -5,15 +5,11 @@ What comes out is judged by a second OBJ reader and by exact geometry, which sha
 """
 import itertools
 import math
-import os
 import random
 import struct
-import subprocess
 from collections import Counter
 
-
-def run(*arguments):
-    return subprocess.run([os.environ["PROGRAM"], *arguments], check=True, timeout=120, stdout=subprocess.PIPE).stdout
+from program import run
 
 
 def rounded(numbers):
@@ -36,18 +32,18 @@ def read_export(path):
 
 
 # A globe has a seam, and this one needs several chunks. It still has to open as one closed surface.
-run("generate", "globe", "globe", "--detail", "260")
-assert run("export", "globe", "globe.obj") == run("count", "globe")
+run("generate globe globe --detail 260")
+assert run("export globe globe.obj") == run("count globe")
 positions, pairs, faces = read_export("globe.obj")
 for items in [positions, pairs]:
     assert len({struct.pack(f"{len(item)}f", *item) for item in items}) == len(items)
 edges = Counter((face[i - 1][0], face[i][0]) for group in faces.values() for face in group for i in range(3))
 assert edges and all(edges[end, start] == times for (start, end), times in edges.items())
 
-run("generate", "terrain", "million", "--detail", "708")
-assert run("export", "million", "million.obj") == b"1,002,528 triangles\n"
-run("import", "million.obj", "back")
-run("compare", "million", "back")
+run("generate terrain million --detail 708")
+assert run("export million million.obj") == b"1,002,528 triangles\n"
+run("import million.obj back")
+run("compare million back")
 
 # Scaling it gives the mirror image that Python's own arithmetic does, with each face's corners reversed.
 factors = [0.01, -2.54, 1e-3]
@@ -59,9 +55,9 @@ with open("mirrored.obj", "w") as obj:
         elif keyword == "f":
             words.reverse()
         obj.write(f"{keyword} {' '.join(words)}\n")
-run("import", "mirrored.obj", "by_hand")
-run("import", "million.obj", "scaled", "--scale", ",".join(map(repr, factors)))
-run("compare", "scaled", "by_hand")
+run("import mirrored.obj by_hand")
+run("import million.obj scaled --scale " + ",".join(map(repr, factors)))
+run("compare scaled by_hand")
 
 
 def cut(outlines):
@@ -70,8 +66,8 @@ def cut(outlines):
         for material, outline in enumerate(outlines):
             obj.writelines(f"v {x!r} {y!r} {z!r}\nvt {place}\n" for place, (x, y, z) in enumerate(outline))
             obj.write(f"usemtl {material}\nf " + " ".join(f"{i}/{i}" for i in range(-len(outline), 0)) + "\n")
-    run("import", "faces.obj", "faces")
-    run("export", "faces", "cut.obj")
+    run("import faces.obj faces")
+    run("export faces cut.obj")
     positions, pairs, faces = read_export("cut.obj")
     for outline, group in zip(outlines, faces.values(), strict=True):
         assert all(positions[p] == outline[int(pairs[t][0])] for face in group for p, t in face)

@@ -4,8 +4,9 @@
 However a stream is named, and whatever else is joined to it, it has to get the model and nothing else.
 """
 import itertools
-import subprocess
 from pathlib import Path
+
+from program import run
 
 commands = [
     "generate globe {} --detail 50",
@@ -28,17 +29,13 @@ outputs = [
 ]
 
 
-def run(arguments, stdout=subprocess.PIPE):
-    return subprocess.run(f'"$PROGRAM" {arguments}', shell=True, stdout=stdout, check=True, timeout=60).stdout
-
-
 def through_pipe(arguments):
     return run(arguments)
 
 
 def through_file(arguments):
     with open("redirected", "wb") as file:
-        run(arguments, file)
+        run(arguments, stdout=file)
     return Path("redirected").read_bytes()
 
 
@@ -47,7 +44,7 @@ def after_other_contents(arguments):
     earlier = b"STRP" if arguments.startswith("export") else b"v 0 0 0\n"
     Path("redirected").write_bytes(earlier)
     with open("redirected", "ab") as file:
-        run(arguments, file)
+        run(arguments, stdout=file)
     both = Path("redirected").read_bytes()
     assert both.startswith(earlier), arguments
     return both[len(earlier):]
