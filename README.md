@@ -1,117 +1,108 @@
 # strips
-Writes film models as long triangle strips, in files that the farm's old C reader reads. It replaces
-the old C writer, which stored every triangle separately. [FORMAT.md](FORMAT.md) describes the files.
+`strips` writes film models in the rendering farm's own format, which [FORMAT.md](FORMAT.md) describes.
+It replaces the farm's old C writer, which stored every triangle separately, and joins triangles into
+long strips instead. Most models come to 60% to 65% of their old size, and the farm's old C reader gets
+the same triangles back from them. It also converts artists' models from and to Wavefront OBJ.
 
 Build it with `stet build -o tmp/strips`, which needs a C compiler. Keep the folder strips.foreign
-beside the program, since it has the C module.
+beside the program, since it has the C module. The examples below run from this folder, in order.
 
-    $ tmp/strips generate globe tmp/new.strp
-    20,000 triangles in 245,030 bytes, 60.6% of the old writer's 404,036
+## Making a model smaller
+`repack` writes an existing model again, as strips. This example makes a globe with the old writer,
+repacks it, and asks the old reader whether anything has changed.
+
     $ tmp/strips generate globe tmp/old.strp --old-writer
     20,000 triangles in 404,036 bytes, 100.0% of the old writer's 404,036
+    $ tmp/strips repack tmp/old.strp tmp/new.strp
+    20,000 triangles in 245,030 bytes, 60.6% of the old writer's 404,036
     $ tmp/strips compare tmp/old.strp tmp/new.strp
     both have the same 20,000 triangles
-    $ tmp/strips repack tmp/old.strp tmp/repacked.strp
-    20,000 triangles in 245,030 bytes, 60.6% of the old writer's 404,036
-    $ tmp/strips count tmp/repacked.strp
+    $ tmp/strips count tmp/new.strp
     20,000 triangles
 
-The shapes are `sheet`, `terrain`, `globe`, `ring`, `fan` and `scraps`. `--detail N` makes about
-2N² triangles, `--shuffle` lists them in a random order, and `--seed N` varies what's random. To
-pipe a model into another program, save it to /dev/stdout. The summary line is then left out.
+To repack a file in place, name it twice. If `repack` can't make a file smaller, it saves it unchanged.
 
-It exits with 1 if compared files differ, 2 for a bad option or input, 3 if the output can't be
-saved, and 4 if a file fails the check below. If memory runs out, it exits with 101 or 102, unless the
-system kills it first.
+`generate` makes models to try, and writes them as strips unless you ask for the old writer. Its shapes
+are `sheet`, `terrain`, `globe`, `ring`, `fan` and `scraps`. `--detail N` makes about 2N² triangles,
+`--shuffle` lists them in a random order, and `--seed N` varies what's random.
 
-Most shapes come to 60% to 65% of the old size, and most of what's left is the corners themselves. A
-shuffled model gains more if it needs several chunks, and comes to about 20% at a million triangles.
-Each million triangles takes about 2 seconds and 300 MB, with the check.
+## Importing and exporting an artist's model
+`import` turns an OBJ file into a model, and `export` turns a model into an OBJ file. The farm knows
+materials by number, so both take a list that gives each name its number.
 
-## Several runs on one file
-Runs that save to one file take turns, so one may wait for another's save. Other programs aren't held
-off, and a run takes no turn to replace a file that's over 256 MiB, can't be read or is named through
-/dev. What those save in the last instant of another run's save can be lost. A repack in place always
-takes its turn.
-
-`repack`'s output may be its input, by any name or as in `repack /dev/stdin m < m`. If another run
-saves there meanwhile, the repack starts again with the newer model. If that happens after `< m` was
-opened but before the repack has started, the input no longer has a name. The repack then goes by the
-two files' times, and exits with 3 if the output may have replaced the input.
-
-Sometimes it can't know that its input is its output: with a pipe, as in
-`cat m | strips repack /dev/stdin m`, or if `< m` was replaced before the start and either has another
-hard link or has times that don't show it. It then replaces whatever is there, so prefer `repack m m`.
-
-## Artists' models
-`import` and `export` convert from and to Wavefront OBJ.
-
-    $ cat show.txt
-    3 skin
+    $ cat examples/materials.txt
+    # The farm's number for each material, and then its name.
+    3 plaster
     12 worn brass
-    $ tmp/strips import art.obj art.strp --materials show.txt
-    6 triangles in 292 bytes, 92.4% of the old writer's 316
-    $ tmp/strips export art.strp back.obj --materials show.txt
-    6 triangles
+    $ tmp/strips import examples/wall.obj tmp/wall.strp --materials examples/materials.txt
+    10 triangles in 256 bytes, 81.0% of the old writer's 316
+    $ tmp/strips export tmp/wall.strp tmp/wall.obj --materials examples/materials.txt
+    10 triangles
 
 `import` reads `v`, `vt`, `f` and `usemtl`. It skips blank lines, `#` lines, `vn`, `o`, `g`, `s`,
-`mtllib`, `l` and `p`, and refuses any other keyword. Each number becomes the nearest 32-bit float,
-which has to be finite, and each index has to name an earlier line. A face is fanned from its first
-corner. If that would turn a triangle over, as seen along the face's average normal, it's cut another
-way.
+`mtllib`, `l` and `p`, and refuses any other keyword. A refusal names the first bad line of the OBJ or
+the list, and leaves the output as it was. `export` writes a face for each visible triangle, and refuses
+a model if one of those holds a NaN or an infinity. [NOTES.md](NOTES.md) has the fine points of both.
 
-A face may have any number of holes. Each runs the opposite way round, and is joined to the outside or
-to another hole by an edge that's walked once each way, as in `f 1 2 3 4 1 5 6 7 8 5`. The holes stay
-open, and n listed corners become n − 2 triangles. A corner that's visited twice keeps each visit's
-texture coordinates on that visit's side of the join. A join may cross other edges, unless its two sides
-have different texture coordinates. Any other face that crosses or touches itself in that view, or has
-no area, may stay a fan.
+**Materials.** A material's name is the rest of its `usemtl` line. A name of digits alone is the farm's
+number, from 0 to 65,535, and any other name has to be in the list. Faces before any `usemtl` have
+material 0. `export` names a material from the list, or else by its number.
 
-A material's name is the rest of its `usemtl` line. Digits alone are the farm's number, from 0 to
-65,535, and any other name has to be in the list. Faces before any `usemtl` have material 0. The list
-may have blank and `#` lines, but can't repeat a number or a name, or have a name of digits alone.
-A second `--materials` is refused, even if it names the same list.
+**Faces.** A face is cut into a fan of triangles from its first corner, or another way if that would
+turn a triangle over. It may have any number of holes, like the window in examples/wall.obj. Each hole
+runs the opposite way round, and has a *join* to the outside or to another hole. That's an edge which is
+walked once each way, such as the one between 1 and 5 in `f 1 2 3 4 1 5 6 7 8 5`.
 
-`import --scale 0.01` multiplies every position by 0.01, and `--scale 1,2.5,1` gives x, y and z a
-factor each. A factor is written like a number in an OBJ, and has to be finite and not zero. Texture
-coordinates don't change, and faces are cut before they're scaled. One or three negative factors
-mirror the model, and its triangles' corners are then reversed, so that it isn't inside out. A `v`
-line is bad if a product is too large for a 32-bit float. An `f` line is bad if rounding the products
-makes two corners of a visible triangle the same, since the triangle would vanish.
+**Scale.** The wall was drawn in centimeters, so this imports it in meters.
 
-    $ tmp/strips import cm.obj cm.strp --scale 0.01 --materials show.txt
-    2 triangles in 108 bytes, 93.1% of the old writer's 116
+    $ tmp/strips import examples/wall.obj tmp/meters.strp --materials examples/materials.txt --scale 0.01
+    10 triangles in 256 bytes, 81.0% of the old writer's 316
 
-`export` writes a face for each visible triangle, and each distinct position and texture pair once.
-Materials come in rising order, named from the list or else by number. It refuses a model whose
-visible triangles hold a NaN or an infinity.
+`--scale` multiplies every position by one factor, or gives x, y and z a factor each, as in
+`--scale 1,2.5,1`. Texture coordinates don't change, and `--scale 1` saves the same bytes as no scale.
+One or three negative factors mirror the model, and its triangles' corners are then reversed, so that it
+isn't inside out.
 
-Lines end in LF or CRLF. In an OBJ or a list, a line with any other CR is bad, even if it's a comment.
+## Saving
+`generate` and `repack` replace any file at their output. `import` only replaces a file that's empty or
+is a model, and `export` never replaces a model, whatever its name. A file counts as a model if it begins
+with `STRP`. Both also refuse an output that's their own input or list.
 
-`import` replaces an existing file only if it's empty or begins with `STRP`, and `export` never
-replaces one that begins with `STRP`, whatever its name. If it can't be read, they exit with 3.
-Standard output and other devices aren't looked at. The file is looked at just before the save, and
-again if it changes. But what's saved there in the last instant can still be replaced, if it comes from
-another program or if either run can't take its turn (see above).
+To pipe a model into another program, save it to /dev/stdout. The summary line is then left out.
 
-Both commands refuse an output that's the input or the list, by any name. A refusal exits with 2,
-leaves the output as it was, and names the first bad line of an OBJ or a list. A million triangles
-take 2 to 5 seconds either way, or about 13 if they're all one spiky face.
+Runs that save to one file take turns, so one may wait for another's save. If a newer model is saved
+during a repack in place, the repack starts again with that one. NOTES.md gives the rare cases in which
+a save can still be lost.
 
-## How it works
-The writer numbers the corners (mesh), gathers triangles into patches of at most 65,536 corners
-(chunking), pairs triangles across their edges (neighbors), walks from one to the next (growing and
-strip), and encodes the result (format). The old reader and writer are src/legacy.c, which runs in
-a sandbox.
+| Exit code | What it means |
+|-|-|
+| 1 | The compared files have different triangles. |
+| 2 | An option or an input is bad, or the output is a file that the command won't replace. |
+| 3 | The output can't be saved. |
+| 4 | The new file failed the check that's described below, and wasn't saved. |
+| 101 or 102 | Memory ran out, or the summary couldn't be printed. The system may kill a run that's short of memory first. |
 
-An import reads the lines (importing), looks at each face in exact arithmetic (view), and fans it
-(cutting) or sweeps a line across it (sweep). Its triangles are then scaled (scaling), and go to the
-writer.
+## Speed and limits
+Each million triangles takes about 2 seconds and 300 MB to write and check. Importing or exporting them
+takes 2 to 5 seconds, or about 13 if they're all one spiky face. Most of what's left in a file is the
+corners themselves. A large shuffled model gains the most, and comes to about 20% of its old size at a
+million triangles.
 
-## What's sure
-Here, two corners are the same if their positions and their texture coordinates have the same bits. A
-triangle is *visible* if its three corners all differ, even if it has no area. Its *facing* is the
-order of its corners.
+- An empty OBJ, such as a failed command leaves in a pipe, imports as an empty model and replaces a good
+  one. A cut-off OBJ imports if its last line still reads.
+- A face that crosses or touches itself may stay a fan, which covers its holes. A join may cross other
+  edges, unless its two sides have different texture coordinates.
+- Scaling may refuse, flatten or turn over a sliver, since faces are cut first and the products are
+  rounded. Even a factor of 0.01 can bring together two corners that are one float apart.
+- If the summary can't be printed, the run exits with 101, after the model is saved.
+- Saving to /dev/fd/3 with `3>> file` replaces the file, though /dev/stdout is added to.
+- Two-sided cloth makes short strips if each back face is listed right after its front. At 200 by 200
+  squares it takes 1,768,036 bytes, against 1,130,058 with the backs listed last.
+
+## What's proved, and what's only tested
+Two corners are the same only if their positions and their texture coordinates have the same bits, so 0
+and -0 differ. A triangle is *visible* if its three corners all differ, even if it has no area. Its
+*facing* is the order of its corners.
 
 **Checked on every save.** Before strips are saved, the old reader has to recover the model's visible
 triangles from them, each as many times as the model has it, with the same facing, material, positions
@@ -169,24 +160,37 @@ That doesn't mean that it keeps its shape. Rounding can turn a sliver over, or l
 area. A tiny factor can even shrink one to a point, if its corners' texture coordinates differ. None of
 those is refused.
 
-**Only tested.**
-- Reading `--scale`, the value of each product, refusing one that's too large, and that an import
-  scales each of its triangles. test/obj.py compares a million scaled triangles with its own.
-- That `--scale 1` saves the same bytes as no scale.
-- Reading an OBJ or a list: its numbers, indexes, names and refusals, and which material a face gets.
-- That a face's triangles cover it exactly, with none turned over, and are a fan if they can be. That's
-  tried on every small outline and on generated ones, and by test/obj.py on bent ones of every size.
-  Faces with holes are among them, but no others that cross or touch themselves.
-- That an export passes its check, shares its positions and texture pairs, and keeps each material's
-  faces together. test/obj.py reads it with a reader of its own, but no modeling tool has opened one.
-- All of the C code. The reader is compared with src/reading.stet on generated and damaged files, and
-  the writer's sizes with `old_size`. test/large.py reads both writers' files with a reader of its own.
-- That `generate`, `repack` and `import` hand the writer's file to the check, so that a good model is saved.
+**Only tested.** Tests show the following, but no proof does.
+- The C reader agrees with src/reading.stet on generated and damaged files, and the C writer's sizes
+  agree with `old_size`. test/large.py reads both writers' files with a reader of its own.
+- `generate`, `repack` and `import` hand the writer's file to the check, so that a good model is saved.
   `repack` is tried on generated files that neither writer would make, with corners that are stored
   twice or never used, empty chunks and stitched strips.
-- How much smaller the files are, the generated shapes, and what `--seed` does.
-- The messages and exit codes, and the number that `count` prints.
-- That a model that's saved to standard output has nothing printed after it.
-- That a crash or a failing disk leaves either the old file or the new one.
-- That two runs on one file act as if one ran after the other.
-- That a repack in place leaves a newer model, wherever it's held up, and with two other runs beside it.
+- The files come out much smaller, `generate` makes the right shapes, and a seed repeats its model.
+- The numbers, indexes and names of an OBJ or a list are read or refused as described, and each face
+  gets the right material.
+- A face's triangles cover it exactly, with none turned over, and are a fan if they can be. That's tried
+  on every small outline and on generated ones, and by test/obj.py on bent ones of every size. Faces
+  with holes are among them, but no others that cross or touch themselves.
+- `--scale` is read correctly and applied to each triangle, and each product has the right value or is
+  refused as too large. test/obj.py compares a million scaled triangles with its own. A scale of 1
+  changes no byte.
+- An export passes its check, shares its positions and texture pairs, and keeps each material's faces
+  together. test/obj.py reads it with a reader of its own, but no modeling tool has opened one.
+- The messages, the exit codes and the number that `count` prints are right, and so are the examples on
+  this page. Nothing is printed after a model that's saved to standard output.
+- A crash or a failing disk leaves either the old file or the new one.
+- Two runs on one file act as if one ran after the other. A repack in place leaves a newer model alone,
+  wherever it's held up, and with two other runs beside it.
+
+## How it works
+The writer numbers the corners (mesh), gathers triangles into patches of at most 65,536 corners
+(chunking), pairs triangles across their edges (neighbors), walks from one to the next (growing and
+strip), and encodes the result (format). The old reader and writer are src/legacy.c, which runs in
+a sandbox.
+
+An import reads the lines (importing), looks at each face in exact arithmetic (view), and fans it
+(cutting) or sweeps a line across it (sweep). Its triangles are then scaled (scaling), and go to the
+writer.
+
+`stet test --scripts` runs the tests, including the scripts in test/, and `stet prove` proves the claims.
