@@ -24,8 +24,8 @@ claim never uses files except [files.read, io.save, Snapshot.replace_if_unchange
 
 spec fn may_save(path: Path, bytes: [u8]) -> Bool {
   any cli.read<Command>(_, _, _, _, _) returned command {
-    if command is :export(options) {
-      is_safe_output(options, path) and held_no_model(path) and was_exported(options, bytes)
+    if command is :export(files) {
+      is_safe_output(files, path) and held_no_model(path) and was_exported(files, bytes)
     } else {
       any approval.approve(model, file) returned _ {
         file == bytes and asks_to_save(command, model, path)
@@ -38,18 +38,18 @@ spec fn asks_to_save(command: Command, model: [Triangle], path: Path) -> Bool {
   match command {
     :generate(options) => path == options.out.path() and was_generated(options, model)
     :repack(input, out) => path == out.path() and was_repacked(input, out, model)
-    :import(options) => is_safe_output(options.files(), path)
+    :import(files, options) => is_safe_output(files, path)
       and held_model_or_nothing(path)
-      and was_imported(options, model)
+      and was_imported(files, options.scale, model)
     :count(_) | :compare(_, _) | :export(_) => false
   }
 }
 
 // Whether this is the output that was named, and it was found to be neither the input nor the list.
-spec fn is_safe_output(options: Conversion, path: Path) -> Bool {
-  path == options.out.path()
-    and is_other_file(path, options.input)
-    and if options.materials is some(list) { is_other_file(path, list) }
+spec fn is_safe_output(files: Conversion, path: Path) -> Bool {
+  path == files.out.path()
+    and is_other_file(path, files.input)
+    and if files.materials is some(list) { is_other_file(path, list) }
 }
 
 spec fn is_other_file(path: Path, original: cli.File) -> Bool {
@@ -92,19 +92,19 @@ spec fn was_repacked(input: cli.File, out: cli.File, model: [Triangle]) -> Bool 
 
 // Whether these are the triangles that were read from the input, with the list and the scale that
 // were named.
-spec fn was_imported(options: Import, model: [Triangle]) -> Bool {
-  any importing.read(bytes, list, scale) returned imported {
+spec fn was_imported(files: Conversion, scale: Scale, model: [Triangle]) -> Bool {
+  any importing.read(bytes, list, used_scale) returned imported {
     imported == model
-      and identical(scale, options.scale)
-      and was_loaded(options.input, bytes)
-      and was_listed(options.materials, list)
+      and identical(used_scale, scale)
+      and was_loaded(files.input, bytes)
+      and was_listed(files.materials, list)
   }
 }
 
 // Whether these bytes were approved as an export of the input, with the list that was named.
-spec fn was_exported(options: Conversion, bytes: [u8]) -> Bool {
+spec fn was_exported(files: Conversion, bytes: [u8]) -> Bool {
   any approval.approve_export(model, file, list) returned _ {
-    file == bytes and was_recovered(options.input, model) and was_listed(options.materials, list)
+    file == bytes and was_recovered(files.input, model) and was_listed(files.materials, list)
   }
 }
 
@@ -128,8 +128,8 @@ type Command =
   | count(file: cli.File)  // count the triangles that the old reader recovers from a file
   // check that it recovers the same ones from both files
   | compare(first: cli.File, second: cli.File)
-  | import(Import)      // write a Wavefront OBJ file as strips
-  | export(Conversion)  // write a model as a Wavefront OBJ file
+  | import(Conversion, ImportOptions)  // write a Wavefront OBJ file as strips
+  | export(Conversion)                 // write a model as a Wavefront OBJ file
 
 data Generate {
   shape: shapes.Shape,  // sheet, terrain, globe, ring, fan or scraps
@@ -146,27 +146,13 @@ data Conversion {
   materials: cli.File?,  // a file with a line such as `12 worn brass` for each named material
 }
 
-data Import {
-  input: cli.File,
-  out: cli.File,
-  materials: cli.File?,     // a file with a line such as `12 worn brass` for each named material
+data ImportOptions {
   scale: Scale = unscaled,  // multiply positions by one factor, or by three as in 1,2.5,1
-}
-
-fn Import.files(self) -> Conversion {
-  // The claims about what's saved rely on this.
-  claim identical((result.input, result.out, result.materials), (@input, @out, @materials))
-
-  Conversion { input: @input, out: @out, materials: @materials }
 }
 
 Command is cli.Cli
 Conversion is cli.Cli { input as "IN", out as "OUT", materials as "--materials LIST" }
-
-Import is cli.Cli {
-  input as "IN", out as "OUT", materials as "--materials LIST", scale as "--scale FACTORS"
-}
-
+ImportOptions is cli.Cli { scale as "--scale FACTORS" }
 Generate is cli.Cli { shape as "SHAPE", out as "OUT", detail as "--detail N" }
 
 type Failure { exit_code: u8, message: Text }
@@ -335,11 +321,11 @@ fn protect(original: cli.File, out: Path) {
   }
 }
 
-fn save_conversion(options: Conversion, replaceable: Replaceable, bytes: [u8], summary: Str) {
-  out = options.out.path()
-  protect(options.input, out)
-  if options.materials is some(list) { protect(list, out) }
-  save(options.out, bytes, replaceable)
+fn save_conversion(files: Conversion, replaceable: Replaceable, bytes: [u8], summary: Str) {
+  out = files.out.path()
+  protect(files.input, out)
+  if files.materials is some(list) { protect(list, out) }
+  save(files.out, bytes, replaceable)
   print_summary(out, summary)
 }
 
@@ -348,18 +334,18 @@ fn load_obj(file: cli.File, list: MaterialList, scale: Scale) -> List<Triangle> 
   importing.read(bytes, list, scale) catch e { fail refusal(file, "{e}") }
 }
 
-fn import_obj(options: Import) {
-  model = load_obj(options.input, load_list(options.materials), options.scale)
+fn import_obj(files: Conversion, scale: Scale) {
+  model = load_obj(files.input, load_list(files.materials), scale)
   bytes = writer.write(model, max_corners)
-  save_conversion(options.files(), :only_models, bytes, check(model, bytes))
+  save_conversion(files, :only_models, bytes, check(model, bytes))
 }
 
-fn export_obj(options: Conversion) {
-  list = load_list(options.materials)
-  model = recover(options.input, load(options.input))
-  bytes = exporting.write(model, list) catch e { fail refusal(options.input, "{e}") }
+fn export_obj(files: Conversion) {
+  list = load_list(files.materials)
+  model = recover(files.input, load(files.input))
+  bytes = exporting.write(model, list) catch e { fail refusal(files.input, "{e}") }
   approval.approve_export(model, bytes, list) catch e { fail check_failure(e) }
-  save_conversion(options, :no_models, bytes, visible_count(model))
+  save_conversion(files, :no_models, bytes, visible_count(model))
 }
 
 spec fn were_compared(first_file: cli.File, second_file: cli.File, are_same: Bool) -> Bool {
@@ -382,7 +368,7 @@ fn compare(first_file: cli.File, second_file: cli.File) {
 }
 
 fn run(command: Command) {
-  claim if succeeds and command is :generate(_) | :repack(_, _) | :import(_) | :export(_) {
+  claim if succeeds and command is :generate(_) | :repack(_, _) | :import(_, _) | :export(_) {
     io.save returned _ or Snapshot.replace_if_unchanged returned _
   }
 
@@ -400,8 +386,8 @@ fn run(command: Command) {
     :repack(input, out) => repack(input, out)
     :count(file) => Console.print(visible_count(recover(file, load(file))))
     :compare(first, second) => compare(first, second)
-    :import(options) => import_obj(options)
-    :export(options) => export_obj(options)
+    :import(files, options) => import_obj(files, options.scale)
+    :export(files) => export_obj(files)
   }
 }
 
