@@ -1,19 +1,24 @@
-// The command line, the files and the messages.
+// The commands, and what they save.
 import cli
 import file_changes { Snapshot }
 import io
 import random
 import system
 import ./approval
+import ./command_line { Command, Conversion, Generate }
 import ./comparison
 import ./exporting
+import ./failures {
+  Failure, models_differ, not_saved, read_failure, refusal, rejected, save_failure,
+}
 import ./format { magic }
 import ./importing
 import ./legacy { Legacy }
+import ./loading { load, load_list, load_model, load_obj, recover }
 import ./materials { MaterialList }
 import ./model { Triangle, max_corners }
 import ./outputs
-import ./scaling { Scale, unscaled }
+import ./scaling { Scale }
 import ./shapes
 import ./writer
 
@@ -119,62 +124,6 @@ spec fn was_listed(file: cli.File?, list: MaterialList) -> Bool {
       identical(found, list) and was_loaded(named, bytes)
     }
   }
-}
-
-// Writes film models as triangle strips.
-type Command =
-  | generate(Generate)  // generate a model, and write it
-  | repack(input: cli.File, out: cli.File)  // write an existing model again, as strips
-  | count(file: cli.File)  // count the triangles that the old reader recovers from a file
-  // check that it recovers the same ones from both files
-  | compare(first: cli.File, second: cli.File)
-  | import(Conversion, ImportOptions)  // write a Wavefront OBJ file as strips
-  | export(Conversion)                 // write a model as a Wavefront OBJ file
-
-data Generate {
-  shape: shapes.Shape,  // sheet, terrain, globe, ring, fan or scraps
-  out: cli.File,
-  detail: shapes.Detail = 100,  // make about 2 * N * N triangles
-  seed: Int = 1,                // choose other hills, damage and shuffling
-  shuffle: Bool,                // list the triangles in a random order
-  old_writer: Bool,             // write every triangle separately, with the old writer
-}
-
-data Conversion {
-  input: cli.File,
-  out: cli.File,
-  materials: cli.File?,  // a file with a line such as `12 worn brass` for each named material
-}
-
-data ImportOptions {
-  scale: Scale = unscaled,  // multiply positions by one factor, or by three as in 1,2.5,1
-}
-
-Command is cli.Cli
-Conversion is cli.Cli { input as "IN", out as "OUT", materials as "--materials LIST" }
-ImportOptions is cli.Cli { scale as "--scale FACTORS" }
-Generate is cli.Cli { shape as "SHAPE", out as "OUT", detail as "--detail N" }
-
-type Failure { exit_code: u8, message: Text }
-
-const models_differ = 1
-const bad_input = 2
-const not_saved = 3
-const rejected = 4
-
-fn read_failure(e: io.Error) -> Failure { Failure { exit_code: bad_input, message: "{e}" } }
-fn save_failure(e: io.Error) -> Failure { Failure { exit_code: not_saved, message: "{e}" } }
-
-fn load(file: cli.File) -> List<u8> {
-  io.read(file.path()) catch e { fail read_failure(e) }
-}
-
-fn refusal(file: cli.File, reason: Str) -> Failure {
-  Failure { exit_code: bad_input, message: "{file}: {reason}" }
-}
-
-fn recover(file: cli.File, bytes: [u8]) -> List<Triangle> {
-  Legacy.read(bytes) catch e { fail refusal(file, "{e}") }
 }
 
 fn visible_count(model: [Triangle]) -> Text {
@@ -308,12 +257,6 @@ fn repack(input: cli.File, out: cli.File) {
   }
 }
 
-fn load_list(file: cli.File?) -> MaterialList {
-  some(named) = file else return MaterialList()
-  bytes = load(named)
-  materials.read(bytes) catch e { fail refusal(named, "{e}") }
-}
-
 fn protect(original: cli.File, out: Path) {
   is_at_risk = outputs.would_replace(out, original.path()) catch e { fail save_failure(e) }
   if is_at_risk {
@@ -329,11 +272,6 @@ fn save_conversion(files: Conversion, replaceable: Replaceable, bytes: [u8], sum
   print_summary(out, summary)
 }
 
-fn load_obj(file: cli.File, list: MaterialList, scale: Scale) -> List<Triangle> {
-  bytes = load(file)
-  importing.read(bytes, list, scale) catch e { fail refusal(file, "{e}") }
-}
-
 fn import_obj(files: Conversion, scale: Scale) {
   model = load_obj(files.input, load_list(files.materials), scale)
   bytes = writer.write(model, max_corners)
@@ -342,7 +280,7 @@ fn import_obj(files: Conversion, scale: Scale) {
 
 fn export_obj(files: Conversion) {
   list = load_list(files.materials)
-  model = recover(files.input, load(files.input))
+  model = load_model(files.input)
   bytes = exporting.write(model, list) catch e { fail refusal(files.input, "{e}") }
   approval.approve_export(model, bytes, list) catch e { fail check_failure(e) }
   save_conversion(files, :no_models, bytes, visible_count(model))
@@ -355,8 +293,8 @@ spec fn were_compared(first_file: cli.File, second_file: cli.File, are_same: Boo
 }
 
 fn compare(first_file: cli.File, second_file: cli.File) {
-  first = recover(first_file, load(first_file))
-  second = recover(second_file, load(second_file))
+  first = load_model(first_file)
+  second = load_model(second_file)
   if not comparison.is_same_model(first, second) {
     fail Failure {
       exit_code: models_differ,
@@ -384,26 +322,15 @@ fn run(command: Command) {
   match command {
     :generate(options) => generate(options)
     :repack(input, out) => repack(input, out)
-    :count(file) => Console.print(visible_count(recover(file, load(file))))
+    :count(file) => Console.print(visible_count(load_model(file)))
     :compare(first, second) => compare(first, second)
     :import(files, options) => import_obj(files, options.scale)
     :export(files) => export_obj(files)
   }
 }
 
-// `cli.read` keeps the last of a repeated option, and its help would call a List repeatable.
-fn has_second_list() -> Bool {
-  words = Env.args()
-  end_of_options = words.find_where(word => word == "--") else words.size
-  words[..end_of_options].count(word => word.cut('=').0 == "--materials") > 1
-}
-
 fn main() -> u8 {
-  command = cli.read<Command>("strips") catch e { return cli.report(e) }
-  if has_second_list() {
-    return cli.report(cli.invalid("strips", "--materials can only be given once"))
-  }
-
+  command = command_line.read() catch e { return cli.report(e) }
   run(command) catch failure {
     return io.report(failure.exit_code, "strips: {system.unquoted_line(failure.message)}")
   }
