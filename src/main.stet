@@ -8,16 +8,13 @@ import ./approval
 import ./command_line { Command, Conversion, Generate }
 import ./comparison
 import ./exporting
-import ./failures {
-  Failure, models_differ, not_saved, read_failure, refusal, rejected, save_failure,
-}
-import ./format { magic }
+import ./failures { Failure, models_differ, refusal, rejected }
 import ./importing
 import ./legacy { Legacy }
-import ./loading { load, load_list, load_model, load_obj, recover }
+import ./loading { load_list, load_model, load_obj, recover }
 import ./materials { MaterialList }
 import ./model { Triangle, max_corners }
-import ./outputs
+import ./saving
 import ./scaling { Scale }
 import ./shapes
 import ./writer
@@ -62,13 +59,13 @@ spec fn is_other_file(path: Path, original: cli.File) -> Bool {
 }
 
 spec fn held_model_or_nothing(path: Path) -> Bool {
-  any outputs.beginning(out, size) returned start {
+  any saving.beginning(out, size) returned start {
     out == path and size == 4 and (start.is_empty() or start == "STRP".bytes)
   }
 }
 
 spec fn held_no_model(path: Path) -> Bool {
-  any outputs.beginning(out, size) returned start {
+  any saving.beginning(out, size) returned start {
     out == path and size == 4 and start != "STRP".bytes
   }
 }
@@ -143,46 +140,10 @@ fn check(model: [Triangle], bytes: [u8]) -> Text {
 }
 
 // Prints nothing if the model went to standard output, where a line after it would damage it.
-fn print_summary(out: Path, summary: Str) {
+fn print_summary(out: cli.File, summary: Str) {
   // The model has been saved, so a doubt only costs the summary.
-  may_hold_model = io.is_same_file(out, "/dev/stdout") catch _ { true }
+  may_hold_model = io.is_same_file(out.path(), "/dev/stdout") catch _ { true }
   if not may_hold_model { Console.print(summary) }
-}
-
-// What a command may find at its output. A slip such as `import *.obj` names another original.
-type Replaceable = anything | only_models | no_models
-
-fn protect_contents(out: cli.File, replaceable: Replaceable) {
-  if replaceable is :anything { return }
-  start = outputs.beginning(out.path(), magic.size) catch e { fail save_failure(e) }
-  is_model = start == magic.bytes
-  if replaceable is :only_models and not is_model and not start.is_empty() {
-    fail refusal(out, "it isn't a strip model, so importing won't replace it")
-  }
-
-  if replaceable is :no_models and is_model {
-    fail refusal(out, "it's a strip model, so exporting won't replace it")
-  }
-}
-
-// Takes turns with other runs where it can. `io.save` doesn't, so a repack in place could undo it.
-fn save(out: cli.File, bytes: [u8], replaceable: Replaceable) {
-  loop {
-    older = outputs.snapshot(out.path())
-    protect_contents(out, replaceable)
-    some(snapshot) = older else break
-    snapshot.replace_if_unchanged(out.path(), bytes) catch e {
-      if e.reason is :changed { continue }
-
-      // There's no turn to take in /dev, or if another user's crash has left its file behind.
-      if e.reason is :invalid | :denied { break }
-      fail save_failure(e)
-    }
-
-    return
-  }
-
-  io.save(out.path(), bytes) catch e { fail save_failure(e) }
 }
 
 fn generate(options: Generate) {
@@ -197,22 +158,8 @@ fn generate(options: Generate) {
   }
 
   summary = check(model, bytes)
-  save(options.out, bytes, :anything)
-  print_summary(options.out.path(), summary)
-}
-
-fn is_in_place(input: cli.File, out: Path) -> Bool {
-  // An input that can't be reached is a bad input, and any later failure is the output's.
-  _ = io.stat(input.path()) catch e { fail read_failure(e) }
-  if outputs.would_replace(out, input.path()) catch e { fail save_failure(e) } { return true }
-  if outputs.may_have_replaced(out, input.path()) catch e { fail save_failure(e) } {
-    fail Failure {
-      exit_code: not_saved,
-      message: "{input}: it may be an older version of the output, which was saved after it was opened",
-    }
-  }
-
-  false
+  saving.save(options.out, bytes, :anything)
+  print_summary(options.out, summary)
 }
 
 spec fn is_no_larger(input: cli.File, out: cli.File, bytes: [u8]) -> Bool {
@@ -227,55 +174,26 @@ fn repack(input: cli.File, out: cli.File) {
   claim before io.save(_, bytes, _) { is_no_larger(input, out, bytes) }
   claim before Snapshot.replace_if_unchanged(_, _, bytes, _) { is_no_larger(input, out, bytes) }
 
-  replaces_input = is_in_place(input, out.path())
-  var has_changed = false
-  loop {
-    invariant if has_changed { Snapshot.replace_if_unchanged failed _ }
-
-    // If someone has saved a newer model meanwhile, start again with that one. An input such as
-    // /dev/stdin would still lead to the older.
-    source = if has_changed { out } else { input }
-    original = load(source)
+  var summary = ""
+  saving.save_repack(input, out, (source, original) => {
     model = recover(source, original)
     packed = writer.write(model, max_corners)
 
     // The original may have had longer strips, or luckier chunks.
-    bytes = if packed.size < original.size { packed } else { original }
+    bytes = if packed.size < original.size { packed } else { copy original }
     summary = check(model, bytes)
-    if replaces_input {
-      Snapshot { bytes: original }.replace_if_unchanged(out.path(), bytes) catch e {
-        if e.reason is not :changed { fail save_failure(e) }
-        has_changed = true
-        continue
-      }
-    } else {
-      save(out, bytes, :anything)
-    }
+    bytes
+  })
 
-    print_summary(out.path(), summary)
-    return
-  }
-}
-
-fn protect(original: cli.File, out: Path) {
-  is_at_risk = outputs.would_replace(out, original.path()) catch e { fail save_failure(e) }
-  if is_at_risk {
-    fail refusal(original, "it's also the output, so converting would destroy it")
-  }
-}
-
-fn save_conversion(files: Conversion, replaceable: Replaceable, bytes: [u8], summary: Str) {
-  out = files.out.path()
-  protect(files.input, out)
-  if files.materials is some(list) { protect(list, out) }
-  save(files.out, bytes, replaceable)
   print_summary(out, summary)
 }
 
 fn import_obj(files: Conversion, scale: Scale) {
   model = load_obj(files.input, load_list(files.materials), scale)
   bytes = writer.write(model, max_corners)
-  save_conversion(files, :only_models, bytes, check(model, bytes))
+  summary = check(model, bytes)
+  saving.save_conversion(files, bytes, :only_models)
+  print_summary(files.out, summary)
 }
 
 fn export_obj(files: Conversion) {
@@ -283,7 +201,8 @@ fn export_obj(files: Conversion) {
   model = load_model(files.input)
   bytes = exporting.write(model, list) catch e { fail refusal(files.input, "{e}") }
   approval.approve_export(model, bytes, list) catch e { fail check_failure(e) }
-  save_conversion(files, :no_models, bytes, visible_count(model))
+  saving.save_conversion(files, bytes, :no_models)
+  print_summary(files.out, visible_count(model))
 }
 
 spec fn were_compared(first_file: cli.File, second_file: cli.File, are_same: Bool) -> Bool {
