@@ -4,7 +4,9 @@ import server/scenarios {
   CommandResult, HostProcess, check_all_or_nothing, check_concurrent, read_file, read_file_bytes,
   run_command, start_command, write_file,
 }
+import random
 import sim
+import ./model { max_corners }
 import ./samples { chunk_by_hand, corner, file_by_hand, file_of_chunks, tally }
 import ./strangers { StrangeFile }
 
