@@ -132,8 +132,8 @@ save is still checked.
   - For `repack` and `export`, it's what the old reader recovered from the input, or from the output if
     a repack has started again. `export`'s check uses the list that was named.
   - For `import`, it's the triangles that it read from the input, with the list and scale that were named.
-- If `generate`, `repack`, `import` or `export` succeeds, it has saved a file. `repack`'s is smaller
-  than the file that it read, or the same bytes.
+- If `generate`, `repack`, `import` or `export` succeeds, it has saved a file.
+- What `repack` saves is smaller than the file that its model came from, or is the same bytes.
 - `import` and `export` only save once the system has said that the output is a different file from
   the input and the list.
 - `import` only saves once a look at the output has found `STRP` or nothing, and `export` once it has
