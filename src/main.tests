@@ -6,27 +6,26 @@ import ./samples { file_by_hand }
 
 pub fn with_tool(scene: fn()) { scenarios.run(main, autostart: false, scene) }
 
-pub fn saved_model(path: Str) -> List<Triangle> {
-  Legacy.read(read_file_bytes(path) else panic("nothing was saved"))
-}
+pub fn saved_bytes(path: Str) -> List<u8> { read_file_bytes(path) else panic("nothing was saved") }
+pub fn saved_model(path: Str) -> List<Triangle> { Legacy.read(saved_bytes(path)) }
 
 pub fn refused(message: Str) -> CommandResult {
   CommandResult { exit_code: 2, stderr: "strips: {message}\n" }
 }
 
+// Two triangles as the old writer stores them, and as one strip.
 pub fn separate_quad() -> List<u8> { file_by_hand(4, 2, [0, 3, 0, 1, 2, 0, 3, 2, 1, 3]) }
-
+pub fn joined_quad() -> List<u8> { file_by_hand(4, 1, [0, 4, 0, 1, 2, 3]) }
 pub const quad_summary = "2 triangles in 108 bytes, 93.1% of the old writer's 116\n"
 
 pub const show_list = "# the show's shaders\n3 skin\n12 worn brass\n"
-
-pub const square_obj = "v 0 0 0\nv 1 0 0\nv 1 1 0\nv 0 1 0\nusemtl skin\nf 1 2 3 4\n"
-
-pub const chair_obj = "v 0 0 0\nv 2 0 0\nv 2 2 0\nv 0 2 0\nf 1 2 3 4\n"
+pub const square_obj = "v 0 0 0\nv 1 0 0\nv 1 1 0\nv 0 1 0\nf 1 2 3 4\n"
+pub const skin_obj = "usemtl skin\n" + square_obj  // This one needs the list.
 
 pub fn write_originals() {
   write_file("show.txt", show_list)
   write_file("square.obj", square_obj)
+  write_file("skin.obj", skin_obj)
   write_file("quad", separate_quad())
 }
 

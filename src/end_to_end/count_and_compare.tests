@@ -1,12 +1,12 @@
 // The two commands that only read.
 
 import server/scenarios { CommandResult, run_command, write_file }
-import ../main { with_tool }
+import ../main { joined_quad, with_tool }
 import ../samples { file_by_hand }
 
 test "count says how many triangles a file has" with scenarios {
   with_tool(() => {
-    write_file("quad", file_by_hand(4, 1, [0, 4, 0, 1, 2, 3]))
+    write_file("quad", joined_quad())
     expect run_command("count quad") == CommandResult { stdout: "2 triangles\n" }
   })
 }
@@ -25,7 +25,7 @@ test "a file that's missing or damaged is reported" with scenarios {
 
 test "compare looks at triangles, and not at how they're stored" with scenarios {
   with_tool(() => {
-    write_file("strip", file_by_hand(4, 1, [0, 4, 0, 1, 2, 3]))
+    write_file("strip", joined_quad())
     write_file("apart", file_by_hand(4, 2, [0, 3, 1, 3, 2, 0, 3, 0, 1, 2]))
     write_file("flipped", file_by_hand(4, 1, [0, 5, 0, 0, 1, 2, 3]))
     expect run_command("compare strip apart")

@@ -48,7 +48,7 @@ test "any file's visible triangles come back from its export, if they're finite"
 
 test "a refused export leaves the output" with scenarios {
   (arguments, message) = each<(Text, Text)>(
-    ("square.obj a", "square.obj: it isn't a strip model (at byte 0)"),
+    ("skin.obj a", "skin.obj: it isn't a strip model (at byte 0)"),
     ("quad a --materials digits.txt", "digits.txt: line 1: a name can't be digits alone"),
     ("quad a --materials mac.txt", "mac.txt: line 1: a CR has to have an LF right after it"),
     ("x a", `"x": no such file or folder`),

@@ -1,9 +1,8 @@
 // Generating a model, with either writer.
 
 import random
-import server/scenarios { CommandResult, read_file_bytes, run_command }
-import ../legacy { Legacy }
-import ../main { with_tool }
+import server/scenarios { CommandResult, run_command }
+import ../main { saved_model, with_tool }
 import ../samples { tally }
 import ../shapes
 
@@ -23,7 +22,7 @@ test "generate saves the model that its options name" with scenarios {
   model = shapes.generate(shape, 5, edit rng)
   with_tool(() => {
     expect run_command("generate {shape.name} a --detail 5 --seed 7{flags}").exit_code == 0
-    expect tally(Legacy.read(read_file_bytes("a") else panic("nothing was saved"))) == tally(model)
+    expect tally(saved_model("a")) == tally(model)
   })
 }
 

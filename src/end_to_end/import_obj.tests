@@ -3,8 +3,8 @@
 import server/scenarios { CommandResult, read_file_bytes, run_command, write_file }
 import ../importing
 import ../main {
-  art_obj, art_summary, hand_obj, refused, saved_model, show_list, square_obj, with_tool,
-  write_originals,
+  art_obj, art_summary, hand_obj, quad_summary, refused, saved_model, show_list, skin_obj,
+  with_tool, write_originals,
 }
 import ../materials
 import ../model { Triangle }
@@ -23,9 +23,9 @@ fn twice_area(triangle: Triangle) -> F32 {
 test "import writes an OBJ's faces as strips" with scenarios {
   with_tool(() => {
     write_originals()
-    expect run_command("import square.obj a --materials show.txt")
-      == CommandResult { stdout: "2 triangles in 108 bytes, 93.1% of the old writer's 116\n" }
-    expect tally(saved_model("a")) == tally(importing.read(square_obj, materials.read(show_list)))
+    expect run_command("import skin.obj a --materials show.txt")
+      == CommandResult { stdout: quad_summary }
+    expect tally(saved_model("a")) == tally(importing.read(skin_obj, materials.read(show_list)))
   })
 }
 
@@ -42,20 +42,12 @@ test "import cuts an artist's faces as they'd be cut by hand" with scenarios {
   })
 }
 
-test "a wall's window stays open" with scenarios {
+test "a wall's window stays open, even if its join crosses it" with scenarios {
+  face = each("f 1 2 3 4 1 5 6 7 8 5", "f 1 2 3 4 1 7 8 5 6 7")
   with_tool(() => {
-    write_file("wall.obj", "{wall_positions}f 1 2 3 4 1 5 6 7 8 5\n")
+    write_file("wall.obj", "{wall_positions}{face}\n")
     expect run_command("import wall.obj wall.strp").stdout.starts_with("8 triangles in ")
     expect run_command("count wall.strp") == CommandResult { stdout: "8 triangles\n" }
-    areas = saved_model("wall.strp").map(twice_area)
-    expect areas.all(area => area > 0.0) and areas.sum() == 2.0 * (16.0 - 4.0)
-  })
-}
-
-test "a window stays open, even if its join crosses it" with scenarios {
-  with_tool(() => {
-    write_file("wall.obj", "{wall_positions}f 1 2 3 4 1 7 8 5 6 7\n")
-    expect run_command("import wall.obj wall.strp").stdout.starts_with("8 triangles in ")
     areas = saved_model("wall.strp").map(twice_area)
     expect areas.all(area => area > 0.0) and areas.sum() == 2.0 * (16.0 - 4.0)
   })
@@ -81,9 +73,9 @@ test "a refused import names the file and the line, and leaves the output" with 
       "coat.obj a --materials show.txt",
       `coat.obj: line 4: that material has no number. A --materials list has to name "velvet", "chrome"`,
     ),
-    ("square.obj a --materials twice.txt", "twice.txt: line 4: an earlier line has that name"),
+    ("skin.obj a --materials twice.txt", "twice.txt: line 4: an earlier line has that name"),
     ("mac.obj a", "mac.obj: line 1: a CR has to have an LF right after it"),
-    ("square.obj a --materials x", `"x": no such file or folder`),
+    ("skin.obj a --materials x", `"x": no such file or folder`),
     ("x a", `"x": no such file or folder`),
   )
   with_tool(() => {

@@ -1,7 +1,7 @@
 // The --materials option, and the names that a refusal gives.
 
 import server/scenarios { CommandResult, read_file, read_file_bytes, run_command, write_file }
-import ../main { chair_obj, quad_summary, refused, separate_quad, with_tool, write_originals }
+import ../main { quad_summary, refused, with_tool, write_originals }
 
 type ListOption = show | shot | joined_to_its_name | missing | out
 
@@ -55,12 +55,11 @@ test "a conversion takes one list at most, wherever they're named" (lists: List<
     else => "--materials {list.name}"
   })
 
-  (command, input) = each<(Text, Text)>(("import", "chair.obj"), ("export", "quad"))
+  (command, input) = each<(Text, Text)>(("import", "square.obj"), ("export", "quad"))
   early = each(0..=options.size)
   words = [command] + options[..early] + [input, "out"] + options[early..]
   with_tool(() => {
-    write_file("chair.obj", chair_obj)
-    write_file("quad", separate_quad())
+    write_originals()
     write_file("show", "3 skin\n")
     write_file("shot", "9 skin\n")
     write_file("out", "")
@@ -75,7 +74,7 @@ test "a conversion takes one list at most, wherever they're named" (lists: List<
 test "a file that's named like the option isn't a second list" with scenarios {
   with_tool(() => {
     write_originals()
-    expect run_command("import --materials show.txt -- square.obj --materials")
+    expect run_command("import --materials show.txt -- skin.obj --materials")
       == CommandResult { stdout: quad_summary }
   })
 }

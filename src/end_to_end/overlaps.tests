@@ -45,7 +45,7 @@ test "any two runs on one file act as if one ran after the other" with scenarios
 }
 
 test "a conversion doesn't destroy an original that's saved again meanwhile" with scenarios {
-  (command, input) = each<(Text, Text)>(("import", "square.obj"), ("export", "quad"))
+  (command, input) = each<(Text, Text)>(("import", "skin.obj"), ("export", "quad"))
   with_tool(() => {
     write_originals()
     check_concurrent(
@@ -56,7 +56,7 @@ test "a conversion doesn't destroy an original that's saved again meanwhile" wit
 }
 
 test "a conversion and another run act as if one ran after the other" with scenarios {
-  conversion = each("import square.obj quad --materials show.txt", "export quad square.obj")
+  conversion = each("import skin.obj quad --materials show.txt", "export quad skin.obj")
   with_tool(() => {
     write_originals()
     other = each("repack quad quad", "generate fan quad --detail 3")
@@ -68,8 +68,8 @@ test "a conversion and another run act as if one ran after the other" with scena
 test "a conversion doesn't replace an original that another run saves meanwhile" with scenarios {
   (conversion, other) = each<(Text, Text)>(
     ("export quad out", "generate fan out --detail 3"),
-    ("export quad out", "import square.obj out --materials show.txt"),
-    ("import square.obj out --materials show.txt", "export quad out"),
+    ("export quad out", "import skin.obj out --materials show.txt"),
+    ("import skin.obj out --materials show.txt", "export quad out"),
   )
 
   with_tool(() => {

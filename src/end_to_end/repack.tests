@@ -2,7 +2,7 @@
 
 import server/scenarios { CommandResult, read_file_bytes, run_command, write_file }
 import ../legacy { Legacy }
-import ../main { separate_quad, with_tool }
+import ../main { joined_quad, quad_summary, saved_bytes, saved_model, separate_quad, with_tool }
 import ../model { max_corners }
 import ../samples { chunk_by_hand, corner, file_by_hand, file_of_chunks, tally }
 import ../strangers { StrangeFile }
@@ -11,9 +11,8 @@ test "repack joins an old file's triangles, even in place" with scenarios {
   with_tool(() => {
     write_file("old", separate_quad())
     out = each("new", "old")
-    expect run_command("repack old {out}")
-      == CommandResult { stdout: "2 triangles in 108 bytes, 93.1% of the old writer's 116\n" }
-    expect read_file_bytes(out) == file_by_hand(4, 1, [0, 4, 0, 1, 2, 3])
+    expect run_command("repack old {out}") == CommandResult { stdout: quad_summary }
+    expect read_file_bytes(out) == joined_quad()
   })
 }
 
@@ -39,8 +38,8 @@ test "repack keeps the rules for files that neither writer made" (file: StrangeF
       == CommandResult { stdout: "both have the same {triangle_count}\n" }
     expect read_file_bytes("old") == original
 
-    repacked = read_file_bytes("new") else panic("nothing was saved")
-    expect tally(Legacy.read(repacked)) == tally(model)
+    repacked = saved_bytes("new")
+    expect tally(saved_model("new")) == tally(model)
     expect repacked.size < original.size or repacked == original
     expect repacked.size <= Legacy.write(model, max_corners).size
   })
@@ -59,7 +58,7 @@ test "repack drops empty chunks, unused and repeated corners, and stitches" with
     write_file("old", wasteful)
     expect run_command("repack old new")
       == CommandResult { stdout: "2 triangles in 108 bytes, 85.7% of the old writer's 126\n" }
-    expect read_file_bytes("new") == file_by_hand(4, 1, [0, 4, 0, 1, 2, 3])
+    expect read_file_bytes("new") == joined_quad()
   })
 }
 

@@ -5,17 +5,17 @@ import server/scenarios {
   CommandResult, check_all_or_nothing, read_file, read_file_bytes, run_command, write_file,
 }
 import ../legacy { Legacy }
-import ../main { chair_obj, quad_summary, refused, separate_quad, with_tool, write_originals }
+import ../main { quad_summary, refused, separate_quad, with_tool, write_originals }
 
 const table_obj = "v 0 0 0\nv 1 0 0\nv 0 1 0\nf 1 2 3\n"
 
 test "an output that's the input or the list is refused, by any name" with scenarios {
-  (command, input) = each<(Text, Text)>(("import", "square.obj"), ("export", "quad"))
+  (command, input) = each<(Text, Text)>(("import", "skin.obj"), ("export", "quad"))
   original = each<Text>(input, "show.txt")
   out = each<Text>(original, "./{original}", "{original}.link", "{original}.hard")
   with_tool(() => {
     write_originals()
-    file_details.make_symlink("square.obj", "square.obj.link")
+    file_details.make_symlink("skin.obj", "skin.obj.link")
     file_details.make_symlink("quad", "quad.link")
     file_details.make_symlink("show.txt", "show.txt.link")
     file_details.make_hard_link("./{original}", "./{original}.hard")
@@ -28,9 +28,9 @@ test "an output that's the input or the list is refused, by any name" with scena
 
 test "converting `*.obj` or `*.strp` doesn't destroy the second file" with scenarios {
   with_tool(() => {
-    write_file("chair.obj", chair_obj)
+    write_originals()
     write_file("table.obj", table_obj)
-    expect run_command("import chair.obj table.obj")
+    expect run_command("import square.obj table.obj")
       == refused("table.obj: it isn't a strip model, so importing won't replace it")
     expect run_command("import table.obj table.strp")
       == CommandResult { stdout: "1 triangle in 86 bytes, 100.0% of the old writer's 86\n" }
@@ -39,7 +39,7 @@ test "converting `*.obj` or `*.strp` doesn't destroy the second file" with scena
     expect run_command("export table.strp wall.strp")
       == refused("wall.strp: it's a strip model, so exporting won't replace it")
     expect read_file_bytes("wall.strp") == separate_quad()
-    expect run_command("import chair.obj wall.strp") == CommandResult { stdout: quad_summary }
+    expect run_command("import square.obj wall.strp") == CommandResult { stdout: quad_summary }
   })
 }
 
@@ -56,8 +56,7 @@ test "what a command may replace goes by the file's contents alone" (rest: List<
   }
 
   with_tool(() => {
-    write_file("square.obj", chair_obj)
-    write_file("quad", separate_quad())
+    write_originals()
     expect run_command("{command} fresh").exit_code == 0
     file_details.make_symlink("linked", "link")
     for (out, file) in [("a.obj", "a.obj"), ("a.strp", "a.strp"), ("link", "linked")] {
@@ -75,15 +74,14 @@ test "what a command may replace goes by the file's contents alone" (rest: List<
 
 test "only a conversion needs to read the file that it replaces" with scenarios {
   (command, exit_code) = each<(Text, Int)>(
-    ("import chair.obj", 3),
+    ("import square.obj", 3),
     ("export quad", 3),
     ("repack quad", 0),
     ("generate fan --detail 3", 0),
   )
 
   with_tool(() => {
-    write_file("chair.obj", chair_obj)
-    write_file("quad", separate_quad())
+    write_originals()
     write_file("out", "precious")
     file_details.chmod("out", 0o200)
     expect run_command("{command} out").exit_code == exit_code
@@ -109,10 +107,10 @@ test "import reports a file that fails the last check, or can't be saved" with s
   with_tool(() => {
     write_originals()
     expect run_command(
-      "import square.obj {each("nowhere", "show.txt")}/a --materials show.txt"
+      "import skin.obj {each("nowhere", "show.txt")}/a --materials show.txt"
     ).exit_code == 3
     Legacy.read.answer_next([])
-    expect run_command("import square.obj a --materials show.txt").exit_code == 4
+    expect run_command("import skin.obj a --materials show.txt").exit_code == 4
     expect read_file_bytes("a") is none
   })
 }
@@ -127,8 +125,7 @@ test "whatever fails, repacking in place leaves the old file or the new one" wit
 test "whatever fails, a conversion leaves the old output or the new one" with scenarios {
   with_tool(() => {
     write_originals()
-    (command, older) =
-      each<(Text, Text)>(("import square.obj", "STRP"), ("export quad", "precious"))
+    (command, older) = each<(Text, Text)>(("import skin.obj", "STRP"), ("export quad", "precious"))
     write_file("out", older)
     check_all_or_nothing("{command} out --materials show.txt")
   })

@@ -2,8 +2,7 @@
 
 import server/scenarios { CommandResult, read_file_bytes, run_command, write_file }
 import ../main {
-  art_obj, art_summary, chair_obj, hand_obj, quad_summary, refused, show_list, with_tool,
-  write_originals,
+  art_obj, art_summary, hand_obj, quad_summary, refused, show_list, with_tool, write_originals,
 }
 
 const textured_quad = "vt 0 0\nvt 1 0\nvt 1 1\nvt 0 1\nf 1/1 2/2 3/3 4/4\n"
@@ -52,9 +51,9 @@ test "a scale of 1 saves the same bytes as no scale" with scenarios {
 
 test "of two scales, the last counts" with scenarios {
   with_tool(() => {
-    write_file("chair.obj", chair_obj)
-    expect run_command("import chair.obj a --scale 5 --scale 2").exit_code == 0
-    expect run_command("import chair.obj b --scale 2").exit_code == 0
+    write_originals()
+    expect run_command("import square.obj a --scale 5 --scale 2").exit_code == 0
+    expect run_command("import square.obj b --scale 2").exit_code == 0
     expect read_file_bytes("a") == read_file_bytes("b")
   })
 }
