@@ -1,8 +1,7 @@
 // These tests judge a cut by plain geometry on small whole numbers, and share nothing with the
 // view.
 import random
-import ./model { Position }
-import ./samples { position }
+import ./samples { corner_at }
 
 type Spot = (Int, Int)
 
@@ -41,54 +40,47 @@ fn areas(spots: [Spot], pieces: [Piece]) -> List<Int> {
 }
 
 // Whether the triangles' edges cancel each other, apart from the face's own. If none is turned over
-// either, they cover the face exactly.
-fn has_outline(count: Size, pieces: [Piece]) -> Bool {
-  var balance = Map<(Int, Int), Int>()
-  for piece in pieces {
-    for side in 0..3 { balance.increment((piece[side], piece[(side + 1) % 3])) }
-  }
-
-  for corner in 0..count { balance.increment(((corner + 1) % count, corner)) }
-  balance.all(((from, to), times) => balance.get((to, from)) == times)
-}
-
-// The same, but the visits to one place count as one corner.
-fn has_outline_by_place(spots: [Spot], pieces: [Piece]) -> Bool {
-  var balance = Map<(Spot, Spot), Int>()
+// either, they cover the face exactly. Corners that are equal in the outline count as one.
+fn has_outline<T: Key + Plain>(outline: [T], pieces: [Piece]) -> Bool {
+  var balance = Map<(T, T), Int>()
   for piece in pieces {
     for side in 0..3 {
-      balance.increment((spots[piece[side]], spots[piece[(side + 1) % 3]]))
+      balance.increment((outline[piece[side]], outline[piece[(side + 1) % 3]]))
     }
   }
 
-  for at, spot in spots { balance.increment((spots[(at + 1) % spots.size], spot)) }
+  for at, corner in outline {
+    balance.increment((outline[(at + 1) % outline.size], corner))
+  }
+
   balance.all(((from, to), times) => balance.get((to, from)) == times)
 }
+
+// An outline that tells each visit to a place from the others.
+fn visits(spots: [Spot]) -> List<Size> { List.filled_by(spots.size, at => at) }
 
 // Ways to stand an outline up in space.
 type Pose = flat | upright | sideways | slanted | far_away
 
-fn untextured(p: Position) -> Corner { Corner { x: p.x, y: p.y, z: p.z, u: 0, v: 0 } }
-
 // Each visit to a place gets its own texture coordinates, so that every join is a seam.
 fn posed(spots: [Spot], pose: Pose) -> List<Corner> {
-  List.filled_by(spots.size, at => Corner { ..untextured(placed(spots[at], pose)), u: u32(at) })
+  List.filled_by(spots.size, at => Corner { ..placed(spots[at], pose), u: u32(at) })
 }
 
-fn placed(spot: Spot, pose: Pose) -> Position {
+fn placed(spot: Spot, pose: Pose) -> Corner {
   (s, t) = (F64(spot.0), F64(spot.1))
   match pose {
-    :flat => position(s, t, 0.0)
-    :upright => position(s, 7.0, t)
-    :sideways => position(-7.0, s, t)
-    :slanted => position(s + 2.0 * t, 3.0 * s - t, t - s)
-    :far_away => position(8e6 + s - t, 8e6 + t, s - 8e6)
+    :flat => corner_at(s, t, 0.0)
+    :upright => corner_at(s, 7.0, t)
+    :sideways => corner_at(-7.0, s, t)
+    :slanted => corner_at(s + 2.0 * t, 3.0 * s - t, t - s)
+    :far_away => corner_at(8e6 + s - t, 8e6 + t, s - 8e6)
   }
 }
 
 fn check_cut(spots: [Spot], pose: Pose) {
   (pieces, fan) = (cut(posed(spots, pose)), fan_of(spots.size))
-  expect pieces.size == spots.size - 2 and has_outline(spots.size, pieces)
+  expect pieces.size == spots.size - 2 and has_outline(visits(spots), pieces)
   if areas(spots, fan).all(area => area >= 0) {
     expect pieces == fan
   } else if is_simple(spots) {
@@ -117,19 +109,19 @@ test "a repeated corner doesn't keep a face from being cut well" {
   for first in 0..spots.size {
     outline = started_at(spots, first)
     pieces = cut(posed(outline, :slanted))
-    expect has_outline(outline.size, pieces) and areas(outline, pieces).all(area => area >= 0)
+    expect has_outline(visits(outline), pieces) and areas(outline, pieces).all(area => area >= 0)
   }
 }
 
 test "a bent face is judged along its average normal, and not along an axis" {
   // From above, which is the nearest axis, this is an arrowhead whose fan would be turned over.
   bent = [
-    position(0.0, 0.0, 0.0),
-    position(2.0, 1.0, 3.0),
-    position(4.0, 0.0, 0.0),
-    position(2.0, 3.0, 2.0),
+    corner_at(0.0, 0.0, 0.0),
+    corner_at(2.0, 1.0, 3.0),
+    corner_at(4.0, 0.0, 0.0),
+    corner_at(2.0, 3.0, 2.0),
   ]
-  expect cut(bent.map(untextured)) == fan_of(4)
+  expect cut(bent) == fan_of(4)
 }
 
 test "every face of up to five corners on a small grid is cut well" {
@@ -152,8 +144,8 @@ test "a tangle without seams stays a fan, or else is covered exactly" (seed: Int
   var rng = random.new(seed)
   for _ in 0..50 {
     spots = List.filled_by(4 + rng.below(12), _ => (rng.below(3), rng.below(3)))
-    pieces = cut(spots.map(spot => untextured(placed(spot, :flat))))
-    expect pieces.size == spots.size - 2 and has_outline_by_place(spots, pieces)
+    pieces = cut(spots.map(spot => placed(spot, :flat)))
+    expect pieces.size == spots.size - 2 and has_outline(spots, pieces)
     expect pieces == fan_of(spots.size) or areas(spots, pieces).all(area => area >= 0)
   }
 }
@@ -172,11 +164,11 @@ test "any simple outline is cut well, as it grows" (seed: Int, pose: Pose) {
   }
 }
 
-// `has_outline` tells one visit to a corner from another. So if it holds and no triangle is turned
-// over, the holes are open, and each visit's triangles are on its own side of the join.
+// If the triangles have the outline of the visits, and none is turned over, then the holes are
+// open, and each visit's triangles are on its own side of the join.
 fn check_holes(spots: [Spot], pose: Pose) {
   pieces = cut(posed(spots, pose))
-  expect pieces.size == spots.size - 2 and has_outline(spots.size, pieces)
+  expect pieces.size == spots.size - 2 and has_outline(visits(spots), pieces)
   expect areas(spots, pieces).all(area => area > 0)
 }
 
@@ -235,9 +227,9 @@ test "any face's holes stay open, whatever its joins cross" (seed: Int, pose: Po
     grown = with_hole(spots, rng.below(spots.size), hole.reversed())
     spots = started_at(grown, rng.below(grown.size))
     for outline in [spots, spots.reversed()] {
-      pieces = cut(outline.map(spot => untextured(placed(spot, pose))))
+      pieces = cut(outline.map(spot => placed(spot, pose)))
       expect pieces.size == outline.size - 2 and areas(outline, pieces).all(area => area > 0)
-      expect has_outline_by_place(outline, pieces)
+      expect has_outline(outline, pieces)
     }
   }
 }

@@ -1,19 +1,18 @@
 import ./importing
-import ./samples { Field, OddFloat, Sketch, changed, corner, tally, triangle }
+import ./samples { Field, OddFloat, Sketch, changed, corner, corner_at, tally, triangle }
 
 fn show() -> MaterialList { materials.read("3 skin\n12 worn brass\n0 #0") }
 
-fn at(x: F32, y: F32, u: F32) -> Corner {
-  Corner { x: x.bits(), y: y.bits(), z: 0, u: u.bits(), v: F32(0.1).bits() }
-}
-
 test "positions and texture pairs are shared, and materials come in rising order" {
-  (a, b, c) = (at(0.0, 0.0, 0.0), at(1.0, 0.0, 0.5), at(0.0, 1.5, 0.0))
-  (b_across_seam, d) = (at(1.0, 0.0, 0.75), at(-0.0, 1.5, 0.5))
+  a = corner_at(0.0, 0.0, 0.0, u: 0.0, v: 0.1)
+  b = corner_at(1.0, 0.0, 0.0, u: 0.5, v: 0.1)
+  b_across_seam = corner_at(1.0, 0.0, 0.0, u: 0.75, v: 0.1)
+  c = corner_at(0.0, 1.5, 0.0, u: 0.0, v: 0.1)
+  d = corner_at(-0.0, 1.5, 0.0, u: 0.5, v: 0.1)
   model = [
     Triangle { a, b, c, material: 100 },
     Triangle { a: b_across_seam, b: d, c, material: 12 },
-    Triangle { a: at(9.0, 9.0, 9.0), b, c: b, material: 3 },
+    Triangle { a: corner_at(9.0, 9.0, 0.0, 9.0, 0.1), b, c: b, material: 3 },
     Triangle { a, b, c, material: 100 },
     Triangle { a: b, b: b_across_seam, c, material: 20 },
   ]

@@ -1,6 +1,5 @@
 import ./format { max_strip_length }
-
-fn face(a: Size, b: Size, c: Size) -> Face { Face { corners: [a, b, c], material: 0 } }
+import ./samples { face }
 
 fn lengths(faces: [Face]) -> List<Int> { grow_strips(faces).map(grown => grown.numbers.size) }
 

@@ -1,3 +1,5 @@
+import ./samples { scale }
+
 const three = "v 1 0 0\nv 2 0 0\nv 3 0 0\n"
 
 fn show() -> MaterialList { materials.read("3 skin\n12 worn brass") }
@@ -113,8 +115,6 @@ test "a stray CR is refused at the end of a file, but an earlier bad line comes 
   expect message("{three}f 1 2 3\r") == "line 4: a CR has to have an LF right after it"
   expect message("vt\n# a\rb") == "line 1: `vt` needs a number"
 }
-
-fn scale(text: Str) -> Scale { Scale.read(text) else panic("that isn't a scale") }
 
 test "a coordinate is rounded to 32 bits before it's scaled" {
   expect read("v 16777217 0 0\nf 1 1 1", show(), scale("3"))[0].a.x == F32(50_331_648.0).bits()

@@ -1,6 +1,4 @@
-fn face(a: Size, b: Size, c: Size, material: Material = 0) -> Face {
-  Face { corners: [a, b, c], material }
-}
+import ./samples { face }
 
 fn neighbor_counts(faces: [Face]) -> List<Int> {
   find(faces).map(across => across.count(other => other is not none))

@@ -1,6 +1,8 @@
 // Small pieces of models, for the tests of every module.
 
+import ./mesh { Face }
 import ./model { Corner, Material, Position, Triangle }
+import ./scaling { Scale }
 
 // Each number gives a different corner, whose five fields differ too.
 pub fn corner(number: Int) -> Corner {
@@ -12,9 +14,20 @@ pub fn triangle(a: Int, b: Int, c: Int, material: Material = 0) -> Triangle {
   Triangle { a: corner(a), b: corner(b), c: corner(c), material }
 }
 
+pub fn face(a: Size, b: Size, c: Size, material: Material = 0) -> Face {
+  Face { corners: [a, b, c], material }
+}
+
 pub fn position(x: F64, y: F64, z: F64) -> Position {
   Position { x: F32(x).bits(), y: F32(y).bits(), z: F32(z).bits() }
 }
+
+pub fn corner_at(x: F64, y: F64, z: F64, u: F64 = 0.0, v: F64 = 0.0) -> Corner {
+  p = position(x, y, z)
+  Corner { x: p.x, y: p.y, z: p.z, u: F32(u).bits(), v: F32(v).bits() }
+}
+
+pub fn scale(text: Str) -> Scale { Scale.read(text) else panic("that isn't a scale") }
 
 // Spells out a file of one chunk, by FORMAT.md. `words` has each strip's material, length and
 // corner numbers.

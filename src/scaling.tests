@@ -1,6 +1,4 @@
-import ./samples { position }
-
-fn scale(text: Str) -> Scale { Scale.read(text) else panic("that isn't a scale") }
+import ./samples { corner_at, position, scale }
 
 test "one factor is for every axis, and three are for x, y and z" {
   expect Scale.read("1") == unscaled
@@ -51,19 +49,26 @@ test "each coordinate is judged with its own factor" {
   expect not scale("1,1e300,1").keeps_finite(position(0.0, 1e30, 0.0))
 }
 
-fn at(x: F64, y: F64, z: F64, u: u32 = 0) -> Corner {
-  p = position(x, y, z)
-  Corner { x: p.x, y: p.y, z: p.z, u, v: u + 1 }
-}
-
-fn face(a: Corner, b: Corner, c: Corner) -> Triangle { Triangle { a, b, c, material: 7 } }
+fn triangle_of(a: Corner, b: Corner, c: Corner) -> Triangle { Triangle { a, b, c, material: 7 } }
 
 test "a triangle keeps its texture coordinates and its material" {
-  given = face(at(1.0, 2.0, 3.0, 10), at(4.0, 5.0, 6.0, 20), at(7.0, 8.0, 0.0, 30))
-  expect scale("2,3,0.5").apply(given)
-    == face(at(2.0, 6.0, 1.5, 10), at(8.0, 15.0, 3.0, 20), at(14.0, 24.0, 0.0, 30))
-  expect scale("1,1,-1").apply(given)
-    == face(at(1.0, 2.0, -3.0, 10), at(7.0, 8.0, -0.0, 30), at(4.0, 5.0, -6.0, 20))
+  given = triangle_of(
+    corner_at(1.0, 2.0, 3.0, 0.1, 0.2),
+    corner_at(4.0, 5.0, 6.0, 0.3, 0.4),
+    corner_at(7.0, 8.0, 0.0, 0.5, 0.6),
+  )
+
+  expect scale("2,3,0.5").apply(given) == triangle_of(
+    corner_at(2.0, 6.0, 1.5, 0.1, 0.2),
+    corner_at(8.0, 15.0, 3.0, 0.3, 0.4),
+    corner_at(14.0, 24.0, 0.0, 0.5, 0.6),
+  )
+
+  expect scale("1,1,-1").apply(given) == triangle_of(
+    corner_at(1.0, 2.0, -3.0, 0.1, 0.2),
+    corner_at(7.0, 8.0, -0.0, 0.5, 0.6),
+    corner_at(4.0, 5.0, -6.0, 0.3, 0.4),
+  )
 }
 
 // It does if the determinant of its corners is positive.
@@ -74,7 +79,7 @@ fn faces_away_from_origin(t: Triangle) -> Bool {
 }
 
 test "no scale turns a model inside out, however small its factors are" {
-  given = face(at(1.0, 0.0, 0.0), at(0.0, 1.0, 0.0), at(0.0, 0.0, 1.0))
+  given = triangle_of(corner_at(1.0, 0.0, 0.0), corner_at(0.0, 1.0, 0.0), corner_at(0.0, 0.0, 1.0))
   chosen = Scale { x: each(2.0, -2.0), y: each(0.01, -0.01), z: each(1e-30, -1e-30) }
   expect faces_away_from_origin(given)
   expect faces_away_from_origin(chosen.apply(given) else panic("it collapsed"))
@@ -85,10 +90,16 @@ test "no scale turns a model inside out, however small its factors are" {
 
 test "a triangle is refused if it would vanish, but not if it only loses its area" {
   tiny = scale("1e-50,1,1")
-  (origin, right, up) = (at(0.0, 0.0, 0.0), at(1.0, 0.0, 0.0), at(0.0, 1.0, 0.0))
-  expect tiny.apply(each(face(origin, right, up), face(up, origin, right), face(right, up, origin)))
-    is none
-  expect tiny.apply(face(origin, at(1.0, 0.0, 0.0, 5), up))
-    == face(origin, at(0.0, 0.0, 0.0, 5), up)
-  expect tiny.apply(face(origin, right, right)) == face(origin, origin, origin)
+  (origin, right, up) =
+    (corner_at(0.0, 0.0, 0.0), corner_at(1.0, 0.0, 0.0), corner_at(0.0, 1.0, 0.0))
+  expect tiny.apply(
+    each(
+      triangle_of(origin, right, up),
+      triangle_of(up, origin, right),
+      triangle_of(right, up, origin),
+    )
+  ) is none
+  expect tiny.apply(triangle_of(origin, corner_at(1.0, 0.0, 0.0, u: 0.5), up))
+    == triangle_of(origin, corner_at(0.0, 0.0, 0.0, u: 0.5), up)
+  expect tiny.apply(triangle_of(origin, right, right)) == triangle_of(origin, origin, origin)
 }

@@ -1,8 +1,8 @@
 // Generated files that keep to FORMAT.md, but that neither writer would make. They have corners
 // that are stored twice or never used, chunks with nothing in them, and stitched strips.
 
-import ./model { Corner, Triangle }
-import ./samples { Palette, Pick }
+import ./model { Triangle }
+import ./samples { Palette, Pick, chunk_by_hand, file_of_chunks }
 
 // A part of a strip. Unless it's the first, it's stitched on by repeating the corners on both sides
 // of the join, and with `turns_over` one of them is repeated again.
@@ -31,26 +31,17 @@ fn StrangeStrip.numbers(self, corner_count: Size) -> List<u16> {
   numbers
 }
 
+fn StrangeChunk.bytes(self, palette: Palette) -> List<u8> {
+  words = @usable_strips().flat_map(strip => {
+    numbers = strip.numbers(@corners.size)
+    [palette.material(strip.material), u16(numbers.size)] + numbers
+  })
+
+  chunk_by_hand(@corners.map(pick => palette.corner(pick)), u32(@usable_strips().size), words)
+}
+
 pub fn StrangeFile.bytes(self) -> List<u8> {
-  var file = copy "STRP".bytes
-  file.put_le32(u32(@chunks.size))
-  for chunk in @chunks {
-    file.put_le32(u32(chunk.corners.size))
-    file.put_le32(u32(chunk.usable_strips().size))
-    for pick in chunk.corners {
-      Corner { x, y, z, u, v } = @palette.corner(pick)
-      for field in [x, y, z, u, v] { file.put_le32(field) }
-    }
-
-    for strip in chunk.usable_strips() {
-      numbers = strip.numbers(chunk.corners.size)
-      file.put_le16(@palette.material(strip.material))
-      file.put_le16(u16(numbers.size))
-      for number in numbers { file.put_le16(number) }
-    }
-  }
-
-  file
+  file_of_chunks(@chunks.map(chunk => chunk.bytes(@palette)))
 }
 
 // What FORMAT.md says that a reader recovers, in order.

@@ -1,8 +1,4 @@
-import ./model { Material }
-
-fn face(a: Size, b: Size, c: Size, material: Material = 0) -> Face {
-  Face { corners: [a, b, c], material }
-}
+import ./samples { face }
 
 test "a strip may start at any corner" {
   expect start(face(4, 5, 6, material: 9), 2) == Strip { material: 9, numbers: [6, 4, 5] }
