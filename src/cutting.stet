@@ -1,11 +1,13 @@
-// Cuts an artist's face into triangles.
+// Cuts an artist's face into triangles. The face may have holes, each of which it reaches by a
+// join, which is an edge that it walks once each way.
 
 import ./model { Corner }
 import ./sweep { Join, Piece }
 import ./view { View }
 
-// Fans the face from its first corner, unless that would turn a triangle over and there's a way
-// that doesn't. The positions have to be finite.
+// Fans the face from its first corner, unless that would turn a triangle over, as it does if the
+// face has a hole. Such a face is swept instead, which leaves its holes open. One that's too
+// tangled for that stays a fan. The positions have to be finite.
 pub fn cut(corners: [Corner]) -> List<Piece> {
   require corners.size >= 3
   claim result.size == corners.size - 2
@@ -13,12 +15,16 @@ pub fn cut(corners: [Corner]) -> List<Piece> {
   fan = List.filled_by(corners.size - 2, at => [0, Size(at + 1), Size(at + 2)])
   if corners.size == 3 { return fan }
   seen = view.of(corners.map(corner => corner.position())) else return fan
-  if not fan.any(piece => seen.turn(piece[0], piece[1], piece[2]) is :right) { return fan }
-  if sweep.cut(seen) is some(pieces) { return pieces }
+  is_turned_over = fan.any(piece => seen.turn(piece[0], piece[1], piece[2]) is :right)
+  if is_turned_over { cut_by_sweeping(corners, seen) else fan } else { fan }
+}
 
-  // A join may be what's in the way.
+// Cutting along the joins keeps any seams there, but may not work if a join crosses an edge. Only
+// then do triangles lie across joins, and never across one that's a seam.
+fn cut_by_sweeping(corners: [Corner], seen: View) -> List<Piece>? {
+  if sweep.cut_along_joins(seen) is some(pieces) { return pieces }
   joins = seamless_joins(corners, seen)
-  if joins.is_empty() { fan } else { sweep.cut(seen, ignored: joins) else fan }
+  if joins.is_empty() { none } else { sweep.cut_across_joins(seen, joins) }
 }
 
 // The joins that a triangle can lie across, since both sides have the same corners.

@@ -15,8 +15,9 @@ pub type Piece = [Size; 3]
 // The corners from which a join is walked, one way and then the other.
 pub data Join { out: Size, back: Size }
 
-// Each corner has the node of its own number. One where a ring was split has a further node.
-type Node { corner: Size, previous: Size, next: Size, is_cut_off: Bool = false }
+// Each corner has the node of its own number. One where a ring was split has a further node. A
+// node leaves its ring when it's cut off with a triangle, or when its join is removed.
+type Node { corner: Size, previous: Size, next: Size, is_in_ring: Bool = true }
 
 // An edge that the line crosses, with the inside of the face above it. `latest` is the node that
 // was swept last between this edge and the next one up.
@@ -32,10 +33,13 @@ type Sweep {
 // The sweep has found that the face crosses or touches itself.
 type Tangled {}
 
-// Returns triangles that cover the face exactly, with none turned over. It may return none if the
-// face crosses or touches itself, other than along a join. A join that's ignored may cross
-// anything, and the triangles at each of its ends all go to one of the visits.
-pub fn cut(seen: View, ignored: [Join] = []) -> List<Piece>? {
+// Returns triangles that cover the face exactly, with none turned over, and each on one side of
+// every join. It may return none if the face crosses or touches itself, other than along a join.
+pub fn cut_along_joins(seen: View) -> List<Piece>? { cut_across_joins(seen, []) }
+
+// The same, but it first takes these joins out of the face. So they may cross anything, triangles
+// may lie across them, and the triangles at each of their ends all go to one of the visits.
+pub fn cut_across_joins(seen: View, joins: [Join]) -> List<Piece>? {
   count = seen.corner_count()
   var sweep = Sweep {
     nodes: List.filled_by(count, corner => {
@@ -44,12 +48,12 @@ pub fn cut(seen: View, ignored: [Join] = []) -> List<Piece>? {
     is_swept: List.filled(count, false),
   }
 
-  for join in ignored { sweep.remove_join(join) }
+  for join in joins { sweep.remove_join(join) }
 
   // An edge with no length has no direction, so it goes first, in a triangle with no area.
   var order = List<Size>()
   for corner in 0..count {
-    if sweep.nodes[corner].is_cut_off { continue }
+    if not sweep.nodes[corner].is_in_ring { continue }
     if seen.is_same_place(corner, sweep.nodes[corner].previous) {
       sweep.cut_off(corner)
     } else {
@@ -70,8 +74,8 @@ fn Sweep.remove_join(edit self, join: Join) {
   (out, back) = (@nodes[join.out], @nodes[join.back])
   @link(out.previous, back.next)
   @link(back.previous, out.next)
-  @nodes[join.out].is_cut_off = true
-  @nodes[join.back].is_cut_off = true
+  @nodes[join.out].is_in_ring = false
+  @nodes[join.back].is_in_ring = false
 }
 
 // `visit` removes and inserts below the other floors through its place. So the visits to one place
@@ -126,7 +130,7 @@ fn Sweep.corner_after(self, node: Size) -> Size { @nodes[@nodes[node].next].corn
 // Splits a ring along the line from the tip of a notch back to `latest`. The tip's node stays in
 // the upper ring, and this returns its node in the lower one.
 fn Sweep.split(edit self, tip: Size, latest: Size) -> Size {
-  if @nodes[latest].is_cut_off { fail Tangled {} }
+  if not @nodes[latest].is_in_ring { fail Tangled {} }
   (before_tip, after_latest) = (@nodes[tip].previous, @nodes[latest].next)
   (lower_tip, lower_latest) = (@nodes.size, @nodes.size + 1)
   @nodes.push(@nodes[tip])
@@ -158,7 +162,7 @@ fn Sweep.is_ear(self, node: Size, far_corner: Size, seen: View) -> Bool {
 
 fn Sweep.cut_off(edit self, node: Size) {
   @pieces.push([@corner_before(node), @nodes[node].corner, @corner_after(node)])
-  @nodes[node].is_cut_off = true
+  @nodes[node].is_in_ring = false
   @link(@nodes[node].previous, @nodes[node].next)
 }
 
@@ -169,5 +173,5 @@ fn Sweep.link(edit self, from: Size, to: Size) {
 
 // A ring of two nodes has nothing inside it.
 fn Sweep.is_all_cut(self) -> Bool {
-  @nodes.all(node => node.is_cut_off or node.previous == node.next)
+  @nodes.all(node => not node.is_in_ring or node.previous == node.next)
 }
