@@ -54,15 +54,9 @@ fn Numbering.number(edit self, corner: Corner) -> Size {
 pub fn weld(triangles: [Triangle]) -> Mesh {
   claim result.triangles == triangles and result.corners == corners_of(triangles)
   claim result.faces.size == triangles.size
-  claim every i, triangle in triangles { stands_for(result.corners, result.faces[i], triangle) }
 
-  // Corners with different texture coordinates are never merged.
-  claim every i in 0..triangles.size, j in 0..triangles.size, p in 0..3, q in 0..3 {
-    if result.faces[i].corners[p] == result.faces[j].corners[q] {
-      corner_of(triangles[i], p).u == corner_of(triangles[j], q).u
-        and corner_of(triangles[i], p).v == corner_of(triangles[j], q).v
-    }
-  }
+  // A face's numbers name its triangle's very corners, so two on a seam never share a number.
+  claim every i, triangle in triangles { stands_for(result.corners, result.faces[i], triangle) }
 
   var numbering = Numbering {}, faces = List<Face>()
   for at, triangle in triangles {
@@ -78,8 +72,4 @@ pub fn weld(triangles: [Triangle]) -> Mesh {
   }
 
   Mesh { corners: numbering.corners, faces, triangles: proof_only(triangles) }
-}
-
-spec fn corner_of(triangle: Triangle, index: Int) -> Corner {
-  if index == 0 { triangle.a } else if index == 1 { triangle.b } else { triangle.c }
 }

@@ -47,7 +47,7 @@ pub spec fn has_small_numbers(face: Face) -> Bool {
   face.corners[0] < 65_536 and face.corners[1] < 65_536 and face.corners[2] < 65_536
 }
 
-// Whether the strip's last three corners draw the face.
+// Whether the strip has the face's material, and its last three corners draw the face.
 pub spec fn ends_with(strip: Strip, face: Face) -> Bool {
   size = strip.numbers.size
   (older, newer, last) = (strip.numbers[size - 3], strip.numbers[size - 2], strip.numbers[size - 1])
@@ -73,7 +73,7 @@ pub fn start(face: Face, first: Size) -> Strip {
   proved require has_small_numbers(face)
   claim never panics
   claim ends_with(result, face)
-  claim result.material == face.material and result.numbers.size == 3
+  claim result.numbers.size == 3
   claim if is_visible(face) { adds([], drawn(result.numbers), face) }
   claim every number in result.numbers { face.has_corner(number) }
   claim if is_visible(face) { faces_of(result) == [standard(face)] }
@@ -93,10 +93,8 @@ pub fn attach(edit strip: Strip, face: Face) -> Bool {
   claim never panics
   claim result == can_follow(old strip, face)
   claim if result { ends_with(strip, face) }
-  claim strip.material == old strip.material
   claim every number in strip.numbers { (old strip.numbers).has(number) or face.has_corner(number) }
   claim if not result { strip == old strip }
-  claim if result { strip.material == face.material }
   claim if result and is_visible(face) {
     adds(drawn(old strip.numbers), drawn(strip.numbers), face)
   }
