@@ -34,6 +34,11 @@ expect 3 'no such file or folder' repack old nowhere/new
 "$PROGRAM" repack old /dev/stdout > streamed
 expect 0 'both have the same 20,000 triangles' compare old streamed
 
+printf 'v -2 0 0\nv -1 0 0\nv -1 1 0\nf 1 2 3\n' > left.obj
+expect 0 '1 triangle in' import left.obj left
+"$PROGRAM" export left /dev/stdout > exported
+printf 'v -2 0 0\nv -1 0 0\nv -1 1 0\nvt 0 0\nusemtl 0\nf 1/1 2/1 3/1\n' | cmp - exported
+
 printf 'v 0 0 0\nv 1 0 0\nv 0 1 0\nf 1 2 3\n' > one.obj
 cp one.obj kept.obj
 cat one.obj | expect 0 '1 triangle in' import /dev/fd/3 one 3<&0

@@ -28,11 +28,13 @@ test "compare looks at triangles, and not at how they're stored" with scenarios 
     write_file("strip", joined_quad())
     write_file("apart", file_by_hand(4, 2, [0, 3, 1, 3, 2, 0, 3, 0, 1, 2]))
     write_file("flipped", file_by_hand(4, 1, [0, 5, 0, 0, 1, 2, 3]))
+    write_file("half", file_by_hand(3, 1, [0, 3, 0, 1, 2]))
     expect run_command("compare strip apart")
       == CommandResult { stdout: "both have the same 2 triangles\n" }
-    expect run_command("compare strip flipped") == CommandResult {
+    other = each("flipped", "half")
+    expect run_command("compare strip {other}") == CommandResult {
       exit_code: 1,
-      stderr: "strips: strip and flipped have different triangles\n",
+      stderr: "strips: strip and {other} have different triangles\n",
     }
   })
 }

@@ -4,7 +4,7 @@ import server/scenarios { CommandResult, read_file, read_file_bytes, run_command
 import ../main {
   art_obj, art_summary, hand_obj, refused, saved_model, show_list, with_tool, write_originals,
 }
-import ../samples { tally }
+import ../samples { chunk_by_hand, corner, file_of_chunks, filled_corner, tally }
 import ../strangers { StrangeFile }
 
 test "an artist's model survives going out and coming in again" with scenarios {
@@ -51,11 +51,14 @@ test "a refused export leaves the output" with scenarios {
     ("skin.obj a", "skin.obj: it isn't a strip model (at byte 0)"),
     ("quad a --materials digits.txt", "digits.txt: line 1: a name can't be digits alone"),
     ("quad a --materials mac.txt", "mac.txt: line 1: a CR has to have an LF right after it"),
+    ("nan a", "nan: a triangle has a NaN or an infinity, which an OBJ file can't hold"),
     ("x a", `"x": no such file or folder`),
   )
 
+  corners = [corner(0), corner(1), filled_corner(:nan)]
   with_tool(() => {
     write_originals()
+    write_file("nan", file_of_chunks([chunk_by_hand(corners, 1, [0, 3, 0, 1, 2])]))
     write_file("digits.txt", "0 1")
     write_file("mac.txt", "0 skin\r")
     write_file("a", "precious")

@@ -2,7 +2,9 @@
 
 import server/scenarios { CommandResult, read_file_bytes, run_command, write_file }
 import ../legacy { Legacy }
-import ../main { joined_quad, quad_summary, saved_bytes, saved_model, separate_quad, with_tool }
+import ../main {
+  joined_quad, quad_summary, refused, saved_bytes, saved_model, separate_quad, with_tool,
+}
 import ../model { max_corners }
 import ../samples { chunk_by_hand, corner, file_by_hand, file_of_chunks, tally }
 import ../strangers { StrangeFile }
@@ -13,6 +15,15 @@ test "repack joins an old file's triangles, even in place" with scenarios {
     out = each("new", "old")
     expect run_command("repack old {out}") == CommandResult { stdout: quad_summary }
     expect read_file_bytes(out) == joined_quad()
+  })
+}
+
+test "repack shrinks the old writer's fan, with the output as another name for it" with scenarios {
+  with_tool(() => {
+    expect run_command("generate fan disk.strp --detail 3 --old-writer")
+      == CommandResult { stdout: "18 triangles in 576 bytes, 100.0% of the old writer's 576\n" }
+    expect run_command("repack disk.strp ./disk.strp")
+      == CommandResult { stdout: "18 triangles in 470 bytes, 81.6% of the old writer's 576\n" }
   })
 }
 
@@ -63,10 +74,10 @@ test "repack drops empty chunks, unused and repeated corners, and stitches" with
 }
 
 test "repack writes nothing for a damaged file" with scenarios {
+  size = each(4, 100)
   with_tool(() => {
-    write_file("old", separate_quad()[..100])
-    expect run_command("repack old new")
-      == CommandResult { exit_code: 2, stderr: "strips: old: it ends too soon (at byte 100)\n" }
+    write_file("old", separate_quad()[..size])
+    expect run_command("repack old new") == refused("old: it ends too soon (at byte {size})")
     expect read_file_bytes("new") is none
   })
 }

@@ -29,12 +29,15 @@ test "a scaled model is the one that would be made by hand" with scenarios {
 }
 
 test "a mirrored model keeps its facing" with scenarios {
+  options = each("--scale -1,1,1", "--scale 5 --scale -1,1,1")
+  imported = CommandResult { stdout: "1 triangle in 86 bytes, 100.0% of the old writer's 86\n" }
   with_tool(() => {
     write_file("right.obj", "v 1 0 0\nv 2 0 0\nv 1 1 0\nf 1 2 3")
     write_file("left.obj", "v -2 0 0\nv -1 0 0\nv -1 1 0\nf 1 2 3")
-    expect run_command("import right.obj mirrored --scale -1,1,1").exit_code == 0
-    expect run_command("import left.obj left").exit_code == 0
-    expect run_command("compare mirrored left").exit_code == 0
+    expect run_command("import right.obj mirrored {options}") == imported
+    expect run_command("import left.obj left") == imported
+    expect run_command("compare mirrored left")
+      == CommandResult { stdout: "both have the same 1 triangle\n" }
   })
 }
 
