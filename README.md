@@ -184,6 +184,11 @@ those is refused.
   wherever it's held up, and with two other runs beside it.
 
 ## How it works
+The names in parentheses are modules in src/. A run reads its arguments (command_line), and carries out
+one of the six commands (commands). That loads its inputs (loading), checks the file that it has made
+(approval), and saves it where it may (saving). src/main.stet has the claims about a whole run, and
+src/specification.stet defines their terms.
+
 The writer numbers the corners (mesh), gathers triangles into patches of at most 65,536 corners
 (chunking), pairs triangles across their edges (neighbors), walks from one to the next (growing and
 strip), and encodes the result (format). The old reader and writer are src/legacy.c, which runs in
@@ -193,4 +198,6 @@ An import reads the lines (importing), looks at each face in exact arithmetic (v
 (cutting) or sweeps a line across it (sweep). Its triangles are then scaled (scaling), and go to the
 writer.
 
-`stet test --scripts` runs the tests, including the scripts in test/, and `stet prove` proves the claims.
+Each module's tests are beside it. Those in src/end_to_end/ run whole commands on a simulated machine,
+and the scripts in test/ run the built program. `stet test --scripts` runs them all, and `stet prove`
+proves the claims.

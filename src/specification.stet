@@ -1,4 +1,4 @@
-// The terms of main's claims. Each looks back at the calls that the run has made so far.
+// The terms of main's claims. They look back at the calls that the run has made so far.
 
 part of main
 
