@@ -19,8 +19,7 @@ import ./saving
 import ./scaling { Scale }
 import ./shapes
 
-// Nothing is saved until it has been approved against the model that the command line asked for,
-// and then only where it may be. A repack never saves a larger file than its model came from.
+// Nothing is saved until it has been approved against the model that the command line asked for.
 claim before io.save(path, bytes, _) { may_save(path, bytes) }
 claim before Snapshot.replace_if_unchanged(_, path, bytes, _) { may_save(path, bytes) }
 claim never uses files except [files.read, io.save, Snapshot.replace_if_unchanged]
@@ -28,6 +27,15 @@ claim never uses files except [files.read, io.save, Snapshot.replace_if_unchange
 fn run(command: Command) {
   claim if succeeds and command is :generate(_) | :repack(_, _) | :import(_, _) | :export(_) {
     io.save returned _ or Snapshot.replace_if_unchanged returned _
+  }
+
+  // Repacking never makes a file larger. Making this a part of `may_save` takes minutes to prove.
+  claim before io.save(_, bytes, _) {
+    if command is :repack(input, out) { is_no_larger(input, out, bytes) }
+  }
+
+  claim before Snapshot.replace_if_unchanged(_, _, bytes, _) {
+    if command is :repack(input, out) { is_no_larger(input, out, bytes) }
   }
 
   // A verdict is about the two files that the command line named.

@@ -8,16 +8,16 @@ spec fn may_save(path: Path, bytes: [u8]) -> Bool {
       is_safe_output(files, path) and held_no_model(path) and was_exported(files, bytes)
     } else {
       any approval.approve(model, file) returned _ {
-        file == bytes and asks_to_save(command, model, path, bytes)
+        file == bytes and asks_to_save(command, model, path)
       }
     }
   }
 }
 
-spec fn asks_to_save(command: Command, model: [Triangle], path: Path, bytes: [u8]) -> Bool {
+spec fn asks_to_save(command: Command, model: [Triangle], path: Path) -> Bool {
   match command {
     :generate(options) => path == options.out.path() and was_generated(options, model)
-    :repack(input, out) => path == out.path() and was_repacked(input, out, model, bytes)
+    :repack(input, out) => path == out.path() and was_repacked(input, out, model)
     :import(files, options) => is_safe_output(files, path)
       and held_model_or_nothing(path)
       and was_imported(files, options.scale, model)
@@ -60,22 +60,24 @@ spec fn was_recovered(file: cli.File, model: [Triangle]) -> Bool {
   any Legacy.read(bytes) returned recovered { recovered == model and was_loaded(file, bytes) }
 }
 
-// Whether this is a repack of the input, or else of the output, once that has been found to have
+// Whether this is the input's model, or else the output's, once that has been found to have
 // changed.
-spec fn was_repacked(input: cli.File, out: cli.File, model: [Triangle], bytes: [u8]) -> Bool {
-  is_repack_of(input, model, bytes)
-    or (Snapshot.replace_if_unchanged failed _ and is_repack_of(out, model, bytes))
+spec fn was_repacked(input: cli.File, out: cli.File, model: [Triangle]) -> Bool {
+  was_recovered(input, model) or (has_started_again() and was_recovered(out, model))
 }
 
-// Whether the model was recovered from this file, and the bytes are no larger than that file was.
-spec fn is_repack_of(file: cli.File, model: [Triangle], bytes: [u8]) -> Bool {
-  any Legacy.read(original) returned recovered {
-    recovered == model and was_loaded(file, original) and is_no_larger(bytes, original)
+spec fn has_started_again() -> Bool { Snapshot.replace_if_unchanged failed _ }
+
+// Whether a repack's bytes are no larger than the file that their model came from.
+spec fn is_no_larger(input: cli.File, out: cli.File, bytes: [u8]) -> Bool {
+  any approval.approve(model, file) returned _ {
+    file == bytes
+      and any Legacy.read(original) returned recovered {
+        recovered == model
+          and (was_loaded(input, original) or (has_started_again() and was_loaded(out, original)))
+          and (bytes.size < original.size or bytes == original)
+      }
   }
-}
-
-spec fn is_no_larger(bytes: [u8], original: [u8]) -> Bool {
-  bytes.size < original.size or bytes == original
 }
 
 // Whether these are the triangles that were read from the input, with the list and the scale that
